@@ -1,0 +1,52 @@
+fn refusal(text: Str) -> (Problem, Int)? {
+  _ = parse(text) catch error { return (error.problem, error.offset) }
+  none
+}
+
+test "a reference is read as its zone, letters and digits" {
+  pairs: List<Pair> = [Pair { easting: 1, northing: 6 }, Pair { easting: 0, northing: 9 }]
+  expected = Reference { zone: 7, easting_letter: 'K', northing_letter: 'D', pairs }
+  expect parse("07 KD 16 09") == expected
+}
+
+test "case and spacing don't matter" {
+  text = each("07KD1609", "07 kd 16 09", "  07 K d\t16  09\r\n")
+  expect "{parse(text)}" == "07 KD 16 09"
+}
+
+test "what's written is read back" (written: Reference) { expect parse("{written}") == written }
+
+test "a zone is two digits, from 01 to 96" {
+  expect refusal(each("", "0", "7 KD", "0 7 KD", "00 KD", "97 KD", "-7 KD", "KD")) == (:bad_zone, 0)
+  expect refusal(each("01 AA", "96 ZZ")) is none
+}
+
+test "both letters are needed, and neither is I or O" {
+  letter = each("I", "O", "i", "o", "1", "@", "[", "é", "")
+  expect refusal("07 {letter}") == (:bad_letter, 3)
+  expect refusal("07 K{letter}") == (:bad_letter, 4)
+}
+
+test "digits that aren't in pairs are refused" {
+  expect refusal("07 KD 16 2") == (:bad_pair, 9)
+  expect refusal("07 KD 16 2 3 49") == (:bad_pair, 9)
+  expect refusal("07 KD 123 678") == (:bad_pair, 8)
+  expect refusal(each("07 KD 1O", "07 KD /1", "07 KD 1:", "07 KD x")) == (:bad_pair, 6)
+}
+
+test "a sixth pair is refused" {
+  expect refusal("07 KD 11 22 33 44 55") is none
+  expect refusal("07 KD 11 22 33 44 55 66") == (:too_many_pairs, 21)
+}
+
+test "a refusal says what was expected, and where" {
+  error = ParseError { problem: :bad_zone, offset: 2 }
+  expect "{error}" == "at offset 2, expected a zone from 01 to 96"
+}
+
+test "nothing but spaces is ever skipped" (written: Reference, at: u8, stray: Char) {
+  var text = "{written}"
+  text.insert(Int(at) % (text.size + 1), "{stray}")
+  parsed = parse(text) catch _ { return }
+  expect stray.is_space() and parsed == written
+}
