@@ -27,6 +27,18 @@ pub fn parse(text: Str) -> Reference fails ParseError {
     if spells(text, written) { succeeds and result == written }
   }
 
+  // Text that's cut off is refused if it ends before the second letter or inside a pair.
+  // Otherwise it's read as the same reference, with the pairs that got through.
+  claim every written: Reference, whole: Text {
+    if spells(whole, written) and whole.starts_with(text) {
+      if text.size < 5 or text.size % 3 == 1 {
+        fails
+      } else {
+        succeeds and result == written.shortened((text.size - 5) / 3)
+      }
+    }
+  }
+
   zone_at = skip_spaces(text, 0)
   zone = read_zone(text, zone_at)
   easting_at = skip_spaces(text, zone_at + 2)

@@ -50,3 +50,13 @@ test "nothing but spaces is ever skipped" (written: Reference, at: u8, stray: Ch
   parsed = parse(text) catch _ { return }
   expect stray.is_space() and parsed == written
 }
+
+test "a reference that's cut off keeps its whole pairs, or is refused" {
+  heard = "37 KD 16 27 38 49 50".first_bytes(each(0..=20))
+  match heard.size {
+    0 | 1 => expect parse(heard) fails ParseError { problem: :bad_zone, .. }
+    2..=4 => expect parse(heard) fails ParseError { problem: :bad_letter, .. }
+    7 | 10 | 13 | 16 | 19 => expect parse(heard) fails ParseError { problem: :bad_pair, .. }
+    else => expect "{parse(heard)}" == heard.trim()
+  }
+}
