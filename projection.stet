@@ -4,9 +4,9 @@
 // nothing special happens at a pole or at the 180th meridian.
 
 import math { pi }
-import extra/dual { Elementary }
+import extra/dual { Dual, Elementary }
 import ./cube { Face, face_toward }
-import ./position { Position, direction_of }
+import ./position { Position, direction_of, position_of }
 
 // An easting and a northing. T is a dual number when derivatives are needed too.
 pub data Plane<T: Float> { easting: T, northing: T }
@@ -29,6 +29,13 @@ pub fn project(position: Position) -> Projected {
   Projected { face, at: even_out(across / direction.dot(face.middle)) }
 }
 
+// The inverse of `project`.
+pub fn unproject(point: Projected) -> Position {
+  Projected { face, at } = point
+  on_cube = undo_even_out(at, max_steps) else panic("the inversion converges all over a face")
+  position_of(face.middle + face.east * on_cube.easting + face.north * on_cube.northing)
+}
+
 // These were fitted to make cells as near to equal in area as they can be. Changing either moves
 // every reference.
 const stretch = 0.085
@@ -41,3 +48,47 @@ fn even_out<T: Elementary>(on_cube: Plane<T>) -> Plane<T> {
   squared = angle * angle
   angle + angle * (1.0 - squared) * (stretch - stretch_falloff * squared.swapped())
 }
+
+// About 50 nm on the ground, and well above the rounding in `even_out`.
+const tolerance = 1e-14
+
+// No point has been found to need more than 4.
+const max_steps = 10
+
+// `even_out` has no inverse in closed form, so this uses Newton's method. It returns none if
+// `steps` weren't enough.
+fn undo_even_out(target: Plane<F64>, steps: Size) -> Plane<F64>? {
+  var guess = target
+  for _ in 0..=steps {
+    (value, jacobian) = even_out_with_jacobian(guess)
+    miss = value - target
+    if miss.easting.abs() <= tolerance and miss.northing.abs() <= tolerance { return guess }
+    guess -= jacobian.solve(miss)
+  }
+
+  none
+}
+
+// How far a result moves for a unit change in the input's easting, and in its northing.
+type Jacobian { per_easting: Plane<F64>, per_northing: Plane<F64> }
+
+fn even_out_with_jacobian(on_cube: Plane<F64>) -> (Plane<F64>, Jacobian) {
+  [x, y] = Dual.variables([on_cube.easting, on_cube.northing])
+  Plane { easting, northing } = even_out(Plane { easting: x, northing: y })
+  jacobian = Jacobian {
+    per_easting: Plane { easting: easting.d[0], northing: northing.d[0] },
+    per_northing: Plane { easting: easting.d[1], northing: northing.d[1] },
+  }
+
+  (Plane { easting: easting.v, northing: northing.v }, jacobian)
+}
+
+fn Jacobian.determinant(self) -> F64 { cross(@per_easting, @per_northing) }
+
+// Returns the change of input that moves the result by `change`, by Cramer's rule.
+fn Jacobian.solve(self, change: Plane<F64>) -> Plane<F64> {
+  Plane { easting: cross(change, @per_northing), northing: cross(@per_easting, change) }
+    / @determinant()
+}
+
+fn cross(a: Plane<F64>, b: Plane<F64>) -> F64 { a.easting * b.northing - a.northing * b.easting }

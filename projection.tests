@@ -1,5 +1,3 @@
-import extra/dual { Dual }
-
 test "the middle of the front face is at 30°N 20°E" {
   Projected { face, at } = project(Position(30.0, 20.0))
   expect face == :front and at.easting.hypot(at.northing) < 1e-15
@@ -23,9 +21,8 @@ test "the projection never folds, and areas differ by under 4%" {
     for j in -20..=20 {
       x = F64(i) / 20.0
       y = F64(j) / 20.0
-      [easting, northing] = Dual.variables([x, y])
-      at = even_out(Plane { easting, northing })
-      on_grid = at.easting.d[0] * at.northing.d[1] - at.easting.d[1] * at.northing.d[0]
+      (_, jacobian) = even_out_with_jacobian(Plane { easting: x, northing: y })
+      on_grid = jacobian.determinant()
       on_earth = (1.0 + x * x + y * y).pow(-1.5)
       least = min(least, on_grid / on_earth)
       most = max(most, on_grid / on_earth)
@@ -33,4 +30,31 @@ test "the projection never folds, and areas differ by under 4%" {
   }
 
   expect 0.0 < least and most < 1.04 * least
+}
+
+test "the Jacobian agrees with finite differences" {
+  at = Plane { easting: each(-1.0, -0.3, 0.0, 0.8), northing: each(-0.6, 0.0, 0.5, 1.0) }
+  step = Plane { easting: each(1e-6, 0.0), northing: each(-1e-6, 0.0) }
+  (_, jacobian) = even_out_with_jacobian(at)
+  miss = jacobian.solve((even_out(at + step) - even_out(at - step)) / 2.0) - step
+  expect miss.easting.hypot(miss.northing) < 1e-14
+}
+
+test "four steps are enough all over a face, up to its edges and corners" {
+  for i in -100..=100 {
+    for j in -100..=100 {
+      target = Plane { easting: F64(i), northing: F64(j) } / 100.0
+      expect undo_even_out(target, 4) is not none
+    }
+  }
+}
+
+test "an inversion that hasn't converged gives no answer" {
+  expect undo_even_out(Plane { easting: 0.5, northing: 0.5 }, 1) is none
+  expect undo_even_out(Plane { easting: 0.5, northing: F64.nan() }, max_steps) is none
+}
+
+test "unprojecting gives back the position, to within a micrometre" (position: Position) {
+  miss = direction_of(unproject(project(position))) - direction_of(position)
+  expect miss.dot(miss).sqrt() * 6_371_000.0 < 1e-6
 }
