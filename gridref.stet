@@ -5,7 +5,7 @@ pub module
 import ./grid { GridPoint, Offset, face_size }
 import ./parsing
 import ./position
-import ./projection
+import ./projection { Plane, Projected }
 import ./reference
 
 pub type Digit = reference.Digit
@@ -36,6 +36,31 @@ pub fn zone_of(place: Position) -> Zone { grid.zone_at(locate(place)) }
 
 // Reads a reference, in either case. Spaces are optional, but can't split the zone or a pair.
 pub fn parse(text: Str) -> Reference fails ParseError { parsing.parse(text) }
+
+// Reads a reference, and returns the centre of the cell that it names. A shortened reference names
+// a larger cell. To learn how large, use `parse` and `centre`.
+pub fn decode(text: Str) -> Position fails ParseError {
+  claim succeeds == parse(text) succeeds
+  claim if succeeds { identical(result, centre(parse(text))) }
+
+  centre(parse(text))
+}
+
+pub fn centre(named: Reference) -> Position {
+  claim encode(result, named.precision()) == named
+  claim zone_of(result) == named.zone
+
+  cell = grid.cell_of(named)
+  corner = Plane { easting: F64(cell.west), northing: F64(cell.south) }
+  diagonal = Plane { easting: F64(cell.size), northing: F64(cell.size) }
+  at = (corner + diagonal / 2.0) / cells_per_unit - 1.0
+  place = projection.unproject(Projected { face: cell.face, at })
+
+  // The inversion's accuracy isn't proved, and a panic is better than a team in the wrong place.
+  if not cell.contains(locate(place)) { panic("a cell's centre is inside it") }
+  proof grid.cell_holds_only_its_own_points(named, locate(place))
+  place
+}
 
 // Returns the smallest cell that contains `place`.
 fn locate(place: Position) -> GridPoint {

@@ -1,4 +1,5 @@
 import random
+import ./cube
 import ./model
 
 fn written(latitude: F64, longitude: F64) -> Text { "{encode(Position(latitude, longitude), 5)}" }
@@ -34,4 +35,97 @@ test "a place with several longitudes has one reference" (place: Position) {
 test "a face's edges are in its first and last cells" {
   expect offset_of(-1.0) == 0
   expect offset_of(1.0) == face_size - 1
+}
+
+test "a shortened reference gives the centre of its larger cell" {
+  (text, easting, northing) = each(
+    ("37 KD", 950_000.0, 2_750_000.0),
+    ("37 KD 16", 915_000.0, 2_765_000.0),
+    ("37 KD 16 27", 912_500.0, 2_767_500.0),
+    ("37 KD 16 27 38", 912_350.0, 2_767_850.0),
+    ("37 KD 16 27 38 49", 912_345.0, 2_767_895.0),
+    ("37 KD 16 27 38 49 50", 912_345.5, 2_767_890.5),
+  )
+
+  (face, east, north) = model.project(decode(text))
+  expect face == 2 and east.is_near(easting, 1e-6) and north.is_near(northing, 1e-6)
+}
+
+test "decoding refuses what parsing does" {
+  expect decode("37 KO 16") fails ParseError { problem: :bad_letter, offset: 4 }
+}
+
+test "decoding and encoding again gives the same reference" (named: Reference) {
+  expect encode(decode("{named}"), named.precision()) == named
+}
+
+test "every lettered square of every zone decodes into itself" {
+  zone = each(1..=96)
+  for east in model.letters() {
+    for north in model.letters() {
+      text = "{zone.zero_pad(2)} {east}{north}"
+      expect "{encode(decode(text), 0)}" == text
+    }
+  }
+}
+
+test "the cells in each corner of each zone decode into that zone" {
+  zone = each(1..=96)
+  for (letters, pair) in [("AA", " 00"), ("AZ", " 09"), ("ZA", " 90"), ("ZZ", " 99")] {
+    for precision in 0..=5 {
+      text = "{zone.zero_pad(2)} {letters}{pair.repeat(precision)}"
+      expect model.encode(decode(text), precision) == text
+    }
+  }
+}
+
+// Checks what a team relies on, in metres on the ground, at every precision.
+fn expect_found(place: Position) {
+  for precision in 0..=5 {
+    named = encode(place, precision)
+    found = decode("{named}")
+    expect named == encode(place, 5).shortened(precision)
+    expect zone_of(found) == zone_of(place)
+    expect model.metres_between(place, found) < (10.0).powi(5 - precision)
+  }
+}
+
+test "a position is found again to within a cell" (place: Position) { expect_found(place) }
+
+test "so are positions all over the Earth" {
+  var rng = random.new(2)
+  for _ in 0..3_000 { expect_found(model.random_position(edit rng)) }
+}
+
+test "so are the poles, the 180th meridian, and what's next to them" {
+  latitude = each(90.0, 89.999_999_9, 0.0) * each(1.0, -1.0)
+  expect_found(Position(latitude, each(180.0, 179.999_999_9, 0.0) * each(1.0, -1.0)))
+}
+
+test "so is every corner of every zone, including where three faces meet" {
+  face = each(cube.Face.all)
+  for column in -2..=2 {
+    for row in -2..=2 {
+      at = Plane { easting: F64(column), northing: F64(row) } / 2.0
+      expect_found(projection.unproject(Projected { face, at }))
+    }
+  }
+}
+
+test "the nearest positions on either side of a zone edge each stay in their own zone" {
+  var rng = random.new(3)
+  for _ in 0..500 {
+    var inside = model.random_position(edit rng), outside = model.random_position(edit rng)
+    if zone_of(inside) == zone_of(outside) { continue }
+
+    for _ in 0..64 {
+      latitude = (inside.latitude + outside.latitude) / 2.0
+      between = Position(latitude, (inside.longitude + outside.longitude) / 2.0)
+      if zone_of(between) == zone_of(inside) { inside = between } else { outside = between }
+    }
+
+    expect model.metres_between(inside, outside) < 1e-8
+    expect_found(inside)
+    expect_found(outside)
+  }
 }

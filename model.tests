@@ -4,7 +4,8 @@
 import random
 import ./position { Position }
 
-pub fn encode(place: Position, precision: Int) -> Text {
+// Returns the face, and the easting and northing on it, counted in the smallest cells.
+pub fn project(place: Position) -> (Int, F64, F64) {
   // The place as seen from 30°N 20°E: how far away it is, and on what bearing from grid north.
   origin = Position { latitude: 30.0, longitude: 20.0 }
   arc = metres_between(origin, place) / earth_radius
@@ -18,9 +19,17 @@ pub fn encode(place: Position, precision: Int) -> Text {
   (out, east, north) = faces[face]
   a = east.atan2(out).to_degrees() / 45.0
   b = north.atan2(out).to_degrees() / 45.0
-  (column, easting_letter, easting) = split(a + a * (1.0 - a * a) * (0.085 - 0.065 * b * b))
-  (row, northing_letter, northing) = split(b + b * (1.0 - b * b) * (0.085 - 0.065 * a * a))
+  (face, stretched(a, b), stretched(b, a))
+}
 
+fn stretched(a: F64, b: F64) -> F64 {
+  4_800_000.0 * (1.0 + a + a * (1.0 - a * a) * (0.085 - 0.065 * b * b))
+}
+
+pub fn encode(place: Position, precision: Int) -> Text {
+  (face, east, north) = project(place)
+  (column, easting_letter, easting) = split(east)
+  (row, northing_letter, northing) = split(north)
   var text = "{(16 * face + 4 * row + column + 1).zero_pad(2)} {easting_letter}{northing_letter}"
   for i in 0..precision { text.add(" {Char(easting[i])}{Char(northing[i])}") }
   text
@@ -28,7 +37,7 @@ pub fn encode(place: Position, precision: Int) -> Text {
 
 // Splits a coordinate into its zone's column or row, its letter and its five digits.
 fn split(coordinate: F64) -> (Int, Char, Text) {
-  cells = (4_800_000.0 * (1.0 + coordinate)).to_int() else panic("a coordinate is finite")
+  cells = coordinate.to_int() else panic("a coordinate is finite")
   square = cells / 100_000
   (square / 24, letters()[square % 24], (cells % 100_000).zero_pad(5))
 }
