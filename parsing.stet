@@ -23,6 +23,8 @@ pub ParseError is Shown {
 // Reads a reference, in either case. Spaces are optional, and may go around the zone, each letter
 // and each pair.
 pub fn parse(text: Str) -> Reference fails ParseError {
+  claim never panics
+  claim terminates
   claim every written: Reference {
     if spells(text, written) { succeeds and result == written }
   }
