@@ -100,6 +100,38 @@ pub proof fn cell_holds_only_its_own_points(reference: Reference, point: GridPoi
 
   claim zone_at(point) == reference.zone
   claim reference_at(point, reference.precision()) == reference
+
+  // The cell fixes each letter and each pair of the points in it.
+  spec cell = cell_of(reference)
+  prove letter_at(point.easting) == reference.easting_letter
+  prove letter_at(point.northing) == reference.northing_letter
+  prove every i, pair in reference.pairs { pair == pair_at(point, i + 1) } by {
+    corner_has_the_digits(reference, i)
+    cell_shares_digits(cell.west, point.easting, reference.precision(), i + 1)
+    cell_shares_digits(cell.south, point.northing, reference.precision(), i + 1)
+  }
+}
+
+proof fn corner_has_the_digits(reference: Reference, i: Int) {
+  require 0 <= i < reference.pairs.size
+
+  spec cell = cell_of(reference)
+
+  claim cell.west >= 0 and cell.west % cell.size == 0 by { cases reference.precision() }
+  claim cell.south >= 0 and cell.south % cell.size == 0 by { cases reference.precision() }
+  claim cell.west / cell_size(i + 1) % 10 == reference.pairs[i].easting by { cases i }
+  claim cell.south / cell_size(i + 1) % 10 == reference.pairs[i].northing by { cases i }
+}
+
+proof fn cell_shares_digits(start: Int, offset: Int, fine: Precision, coarse: Precision) {
+  require coarse <= fine,
+    start % cell_size(fine) == 0,
+    0 <= start <= offset < start + cell_size(fine)
+
+  claim offset / cell_size(coarse) == start / cell_size(coarse) by {
+    cases fine
+    cases coarse
+  }
 }
 
 // Nor does a cell reach off its face, where there'd be no points for the law above to speak of.
