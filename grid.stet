@@ -128,10 +128,7 @@ proof fn cell_shares_digits(start: Int, offset: Int, fine: Precision, coarse: Pr
     start % cell_size(fine) == 0,
     0 <= start <= offset < start + cell_size(fine)
 
-  claim offset / cell_size(coarse) == start / cell_size(coarse) by {
-    cases fine
-    cases coarse
-  }
+  claim offset / cell_size(coarse) == start / cell_size(coarse)
 }
 
 // Nor does a cell reach off its face, where there'd be no points for the law above to speak of.
