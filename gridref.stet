@@ -8,19 +8,18 @@ import ./position
 import ./projection { Plane, Projected }
 import ./reference
 
-pub type Digit = reference.Digit
-
-pub type Longitude = position.Longitude
-
-pub type Latitude = position.Latitude
-
 pub type Position = position.Position
+pub type Latitude = position.Latitude
+pub type Longitude = position.Longitude
 pub type PositionError = position.PositionError
+
 pub type Reference = reference.Reference
 pub type Zone = reference.Zone
 pub type Letter = reference.Letter
 pub type Pair = reference.Pair
+pub type Digit = reference.Digit
 pub type Precision = reference.Precision
+
 pub type ParseError = parsing.ParseError
 pub type ParseProblem = parsing.Problem
 
@@ -46,6 +45,7 @@ pub fn decode(text: Str) -> Position fails ParseError {
   centre(parse(text))
 }
 
+// Returns the position at the centre of the cell that a reference names.
 pub fn centre(named: Reference) -> Position {
   claim encode(result, named.precision()) == named
   claim zone_of(result) == named.zone
