@@ -51,6 +51,30 @@ test "a shortened reference gives the centre of its larger cell" {
   expect face == 2 and east.is_near(easting, 1e-6) and north.is_near(northing, 1e-6)
 }
 
+// A millionth of the smallest cell is about a micrometre.
+fn expect_very_centre(text: Str) {
+  (face, east, north) = model.project(decode(text))
+  (named_face, easting, northing) = model.middle(text)
+  expect face == named_face and (east - easting).hypot(north - northing) < 1e-6
+}
+
+test "decoding gives the very centre of the cell" (named: Reference) {
+  expect_very_centre("{named}")
+}
+
+test "it does so all over the Earth, at every precision" {
+  precision = each(0..=5)
+  var rng = random.new(4)
+  for _ in 0..3_000 {
+    expect_very_centre(model.encode(model.random_position(edit rng), precision))
+  }
+}
+
+test "it does so at the poles and the 180th meridian" {
+  place = each(Position(90.0, 0.0), Position(-90.0, 0.0), Position(-16.8, 180.0))
+  expect_very_centre(model.encode(place, each(0..=5)))
+}
+
 test "decoding refuses what parsing does" {
   expect decode("37 KO 16") fails ParseError { problem: :bad_letter, offset: 4 }
 }
@@ -59,22 +83,24 @@ test "decoding and encoding again gives the same reference" (named: Reference) {
   expect encode(decode("{named}"), named.precision()) == named
 }
 
-test "every lettered square of every zone decodes into itself" {
+test "every lettered square of every zone decodes to its own centre" {
   zone = each(1..=96)
   for east in model.letters() {
     for north in model.letters() {
       text = "{zone.zero_pad(2)} {east}{north}"
       expect "{encode(decode(text), 0)}" == text
+      expect_very_centre(text)
     }
   }
 }
 
-test "the cells in each corner of each zone decode into that zone" {
+test "the cells in each corner of each zone decode to their centres, in that zone" {
   zone = each(1..=96)
   for (letters, pair) in [("AA", " 00"), ("AZ", " 09"), ("ZA", " 90"), ("ZZ", " 99")] {
     for precision in 0..=5 {
       text = "{zone.zero_pad(2)} {letters}{pair.repeat(precision)}"
       expect model.encode(decode(text), precision) == text
+      expect_very_centre(text)
     }
   }
 }

@@ -42,6 +42,24 @@ fn split(coordinate: F64) -> (Int, Char, Text) {
   (square / 24, letters()[square % 24], (cells % 100_000).zero_pad(5))
 }
 
+// Returns the face of the cell that a written reference names, and its middle, as `project` does.
+pub fn middle(written: Str) -> (Int, F64, F64) {
+  zone = (written[..2].to_int() else panic("a reference starts with its zone")) - 1
+  pairs = written[5..].words().list()
+  (
+    zone / 16,
+    join(zone % 4, Char(written[3]), pairs.map(pair => pair[0])),
+    join(zone / 4 % 4, Char(written[4]), pairs.map(pair => pair[1])),
+  )
+}
+
+// Undoes `split`. The middle of a cell is at one more digit, a 5.
+fn join(zone_index: Int, letter: Char, digits: [u8]) -> F64 {
+  square = 24 * zone_index + (letters().find(letter) else panic("it's a grid letter"))
+  squares = "{square}.{digits.utf8_lossy()}5".to_float() else panic("they're digits")
+  100_000.0 * squares
+}
+
 pub fn letters() -> List<Char> {
   "ABCDEFGHIJKLMNOPQRSTUVWXYZ".char_list().filter(letter => letter is not 'I' | 'O')
 }
