@@ -2,6 +2,7 @@
 
 pub module
 
+import ./grammar { says }
 import ./grid { GridPoint, Offset, face_size }
 import ./parsing
 import ./position
@@ -34,13 +35,25 @@ pub fn encode(place: Position, precision: Precision) -> Reference {
 pub fn zone_of(place: Position) -> Zone { grid.zone_at(locate(place)) }
 
 // Reads a reference, in either case. Spaces are optional, but can't split the zone or a pair.
-pub fn parse(text: Str) -> Reference fails ParseError { parsing.parse(text) }
+pub fn parse(text: Str) -> Reference fails ParseError {
+  claim never panics
+  claim terminates
+
+  // Every spelling of a reference is read as that reference, and any other text is refused.
+  claim every named: Reference { says(text, named) == (succeeds and result == named) }
+
+  parsing.parse(text)
+}
 
 // Reads a reference, and returns the centre of the cell that it names. A shortened reference names
 // a larger cell. To learn how large, use `parse` and `centre`.
 pub fn decode(text: Str) -> Position fails ParseError {
   claim succeeds == parse(text) succeeds
+  claim if parse(text) fails error { fails error }
   claim if succeeds { identical(result, centre(parse(text))) }
+  claim every named: Reference {
+    if says(text, named) { succeeds and identical(result, centre(named)) }
+  }
 
   centre(parse(text))
 }

@@ -1,6 +1,7 @@
 // Reads a reference from text.
 
-import ./reference { Digit, Letter, Pair, Reference, Zone, max_precision, spells, zone_count }
+import ./grammar { may_pause, says, says_from }
+import ./reference { Digit, Letter, Pair, Reference, Zone, max_precision, zone_count }
 
 pub type Problem = bad_zone | bad_letter | bad_pair | too_many_pairs
 
@@ -25,21 +26,7 @@ pub ParseError is Shown {
 pub fn parse(text: Str) -> Reference fails ParseError {
   claim never panics
   claim terminates
-  claim every written: Reference {
-    if spells(text, written) { succeeds and result == written }
-  }
-
-  // Text that's cut off is refused if it ends before the second letter or inside a pair.
-  // Otherwise it's read as the same reference, with the pairs that got through.
-  claim every written: Reference, whole: Text {
-    if spells(whole, written) and whole.starts_with(text) {
-      if text.size < 5 or text.size % 3 == 1 {
-        fails
-      } else {
-        succeeds and result == written.shortened((text.size - 5) / 3)
-      }
-    }
-  }
+  claim every named: Reference { says(text, named) == (succeeds and result == named) }
 
   zone_at = skip_spaces(text, 0)
   zone = read_zone(text, zone_at)
@@ -52,11 +39,29 @@ pub fn parse(text: Str) -> Reference fails ParseError {
 
 // A zone needs both digits, since "7" may be what was heard of "37".
 fn read_zone(text: [u8], offset: Size) -> Zone fails ParseError {
+  claim every named: Reference {
+    if starts_a_mark(text, offset) {
+      says_from(text, offset, named, 0)
+        == (succeeds and result == named.zone and says_from(text, offset + 2, named, 2))
+    }
+  }
+
   (tens, units) = two_digits(text, offset) else fail ParseError { problem: :bad_zone, offset }
   Zone.of(10 * tens + units) else fail ParseError { problem: :bad_zone, offset }
 }
 
 fn read_letter(text: [u8], offset: Size) -> Letter fails ParseError {
+  claim every named: Reference {
+    if starts_a_mark(text, offset) {
+      says_from(text, offset, named, 2)
+          == (succeeds and result == named.easting_letter and says_from(text, offset + 1, named, 3))
+        and says_from(text, offset, named, 3)
+          == (succeeds
+            and result == named.northing_letter
+            and says_from(text, offset + 1, named, 4))
+    }
+  }
+
   byte = text.get(offset) else fail ParseError { problem: :bad_letter, offset }
   Letter.of(Char(byte.upper_ascii())) else fail ParseError { problem: :bad_letter, offset }
 }
@@ -64,8 +69,18 @@ fn read_letter(text: [u8], offset: Size) -> Letter fails ParseError {
 // A pair can't be split by a space. If a digit was lost, or the eastings were written first as in
 // "123 678", pairing up what's there would name some other place.
 fn read_pairs(text: [u8], from: Size) -> List<Pair> fails ParseError {
+  claim every named: Reference {
+    says_from(text, from, named, 4) == (succeeds and result == named.pairs)
+  }
+
   var pairs = List<Pair>(), offset = skip_spaces(text, from)
   while offset < text.size {
+    invariant offset <= text.size and pairs.size <= max_precision and starts_a_mark(text, offset)
+    invariant every named: Reference {
+      says_from(text, from, named, 4)
+        == (pairs.is_prefix_of(named.pairs) and says_from(text, offset, named, 4 + 2 * pairs.size))
+    }
+
     (easting, northing) = two_digits(text, offset)
       else fail ParseError { problem: :bad_pair, offset }
     if pairs.size == max_precision { fail ParseError { problem: :too_many_pairs, offset } }
@@ -84,4 +99,34 @@ fn digit_at(text: [u8], offset: Int) -> Digit? { Digit.of(Int(try text.get(offse
 
 const spaces = ascii_set(" \t\r\n")
 
-fn skip_spaces(text: [u8], from: Size) -> Size { text.skip(from, spaces) }
+fn skip_spaces(text: [u8], from: Size) -> Size {
+  require from <= text.size
+
+  claim starts_a_mark(text, result)
+  claim every named: Reference, done: Int {
+    if may_pause(done) {
+      says_from(text, from, named, done) == says_from(text, result, named, done)
+    }
+  }
+
+  proof spaces_say_nothing(text, from)
+  text.skip(from, spaces)
+}
+
+// There's a mark at `at`, or the text has ended.
+spec fn starts_a_mark(text: [u8], at: Int) -> Bool {
+  not (text.get(at) is some(byte) and grammar.is_space(byte))
+}
+
+proof fn spaces_say_nothing(text: [u8], from: Int) {
+  require 0 <= from <= text.size
+  decreases text.size - from
+
+  claim every named: Reference, done: Int {
+    if may_pause(done) {
+      says_from(text, from, named, done) == says_from(text, text.skip(from, spaces), named, done)
+    }
+  }
+
+  if from < text.size { spaces_say_nothing(text, from + 1) }
+}

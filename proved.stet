@@ -1,9 +1,55 @@
 // Laws about the calls that the package's users make. Users can't import this file.
 
+import ./grammar { mark_count, says }
 import ./gridref { Position, Precision, Reference }
+import ./reference { spells }
 
 pub proof fn what_is_written_reads_back(named: Reference) {
   claim gridref.parse(named.text()) == named
+
+  grammar.the_written_form_says_it(named.text(), named)
+}
+
+// The written form has one easting digit and one northing digit for each pair.
+pub proof fn what_is_shown_is_the_written_form(named: Reference) {
+  claim spells(named.text(), named)
+}
+
+// However a reference is spelled, text that's cut off is refused if it ends before the second
+// letter or inside a pair. Otherwise it's read as the same reference, with the pairs that got
+// through.
+pub proof fn cut_off_text_is_never_misread(named: Reference, whole: Str, heard: Str) {
+  require says(whole, named), whole.starts_with(heard)
+
+  spec marks = mark_count(heard)
+
+  claim if marks < 4 or marks % 2 == 1 {
+    gridref.parse(heard) fails
+  } else {
+    gridref.parse(heard) == named.shortened(marks / 2 - 2)
+  }
+
+  grammar.no_mark_is_skipped(whole, 0, named, 0)
+  prove marks <= mark_count(whole)
+  if gridref.parse(heard) returns parsed { grammar.no_mark_is_skipped(heard, 0, parsed, 0) }
+  if marks >= 4 and marks % 2 == 0 {
+    grammar.a_beginning_says_less(whole, heard, 0, named, named.shortened(marks / 2 - 2), 0)
+  }
+}
+
+// The same for the written form, by the number of bytes that got through.
+pub proof fn a_cut_off_written_form_is_never_misread(named: Reference, heard: Str) {
+  require named.text().starts_with(heard)
+
+  claim if heard.size < 5 or heard.size % 3 == 1 {
+    gridref.parse(heard) fails
+  } else {
+    gridref.parse(heard) == named.shortened((heard.size - 5) / 3)
+  }
+
+  grammar.the_written_form_says_it(named.text(), named)
+  grammar.written_marks(named.text(), named, heard.size)
+  cut_off_text_is_never_misread(named, named.text(), heard)
 }
 
 pub proof fn i_and_o_are_never_written(named: Reference) {
@@ -16,6 +62,36 @@ pub proof fn i_and_o_are_never_written(named: Reference) {
 pub proof fn decoding_then_encoding_changes_nothing(named: Reference) {
   claim if gridref.decode(named.text()) returns place {
     if gridref.encode(place, named.precision()) returns again { again == named }
+  }
+
+  what_is_written_reads_back(named)
+}
+
+// A caller reads out the reference of `place`, in any spelling, and the line may drop anywhere. If
+// what was heard decodes at all, the team is sent into the same cell as the caller, at the
+// precision that got through.
+pub proof fn a_dropped_line_never_sends_a_team_elsewhere(
+  place: Position,
+  precision: Precision,
+  whole: Str,
+  heard: Str,
+) {
+  require gridref.encode(place, precision) returns _
+  require says(whole, gridref.encode(place, precision)), whole.starts_with(heard)
+
+  claim if gridref.decode(heard) returns found {
+    spec got_through = mark_count(heard) / 2 - 2
+    0 <= got_through <= precision
+      and gridref.encode(found, got_through) == gridref.encode(place, got_through)
+      and gridref.zone_of(found) == gridref.zone_of(place)
+  }
+
+  spec sent = gridref.encode(place, precision)
+  cut_off_text_is_never_misread(sent, whole, heard)
+  grammar.no_mark_is_skipped(whole, 0, sent, 0)
+  prove mark_count(heard) <= mark_count(whole)
+  if mark_count(heard) >= 4 {
+    shortening_is_encoding_less_precisely(place, precision, mark_count(heard) / 2 - 2)
   }
 }
 
