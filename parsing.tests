@@ -42,6 +42,8 @@ test "a sixth pair is refused" {
 test "a refusal says what was expected, and where" {
   error = ParseError { problem: :bad_zone, offset: 2 }
   expect "{error}" == "at offset 2, expected a zone from 01 to 96"
+  expect "{ParseError { problem: :too_many_pairs, offset: 21 }}"
+    == "at offset 21, expected no more than 5 pairs of digits"
 }
 
 test "nothing but spaces is ever skipped" (written: Reference, at: u8, stray: Char) {
@@ -49,6 +51,56 @@ test "nothing but spaces is ever skipped" (written: Reference, at: u8, stray: Ch
   text.insert(Int(at) % (text.size + 1), "{stray}")
   parsed = parse(text) catch _ { return }
   expect stray.is_space() and parsed == written
+}
+
+// What comes before a zone, a letter or a pair, and whether that's in lower case.
+data Style { gap: [Gap; 2], is_lower: Bool }
+
+table Gap  | text: Str {
+  nothing  | ""
+  space    | " "
+  tab      | "\t"
+  line_end | "\r\n"
+}
+
+// Splits a reference into its zone, each letter and each pair, each with spaces before it.
+fn respelled(named: Reference, styles: [Style; 8]) -> List<Text> {
+  written = "{named}"
+  var parts: List<Text> = [written[..2], written[3..4], written[4..5]]
+  for pair in written[5..].words() { parts.push(pair) }
+  List.filled_by(parts.size, i => {
+    Style { gap, is_lower } = styles[i]
+    "{gap[0].text}{gap[1].text}" + if is_lower { parts[i].lower_ascii() } else { parts[i] }
+  })
+}
+
+test "any mix of case and spacing is read" (named: Reference, styles: [Style; 8], end: Gap) {
+  expect parse(respelled(named, styles).join("") + end.text) == named
+}
+
+test "a refusal points at the part that's wrong, however the text is spaced" (
+  named: Reference,
+  styles: [Style; 8],
+) {
+  parts = respelled(named, styles)
+  for i, part in parts {
+    var damaged = copy parts
+    damaged[i] = "{part[..part.size - 1]}?"
+    problem: Problem = match i {
+      0 => :bad_zone
+      1 | 2 => :bad_letter
+      else => :bad_pair
+    }
+
+    offset = parts[..=i].join("").size - part.trim().size
+    expect refusal(damaged.join("")) == (problem, offset)
+  }
+}
+
+test "no other separator is read" {
+  separator = each("-", ",", ".", "/", "\u{0}", "\u{b}", "\u{c}", "\u{a0}", "\u{2003}")
+  expect refusal("07{separator}KD") == (:bad_letter, 2)
+  expect refusal("07 KD 16{separator}27") == (:bad_pair, 8)
 }
 
 test "a reference that's cut off keeps its whole pairs, or is refused" {
