@@ -94,6 +94,20 @@ fn letter_index(letter: Letter) -> Int {
   Int(letter) - Int('A') - skipped
 }
 
+// A zone is one of a face's 4 by 4 squares, and no two of those share a number.
+pub proof fn zones_are_squares_of_a_face(a: GridPoint, b: GridPoint) {
+  spec is_same_column = a.easting / 2_400_000 == b.easting / 2_400_000
+  spec is_same_row = a.northing / 2_400_000 == b.northing / 2_400_000
+
+  claim (zone_at(a) == zone_at(b)) == (a.face == b.face and is_same_column and is_same_row)
+}
+
+pub proof fn each_pair_makes_a_cell_a_tenth_as_wide(reference: Reference) {
+  claim cell_of(reference).size * 10.power(reference.pairs.size) == 100_000 by {
+    cases reference.pairs.size
+  }
+}
+
 // No cell reaches across a zone edge, and no two cells of one precision overlap.
 pub proof fn cell_holds_only_its_own_points(reference: Reference, point: GridPoint) {
   require cell_of(reference).contains(point)
@@ -144,4 +158,18 @@ pub proof fn shortening_keeps_the_point(point: GridPoint, fine: Precision, coars
   require coarse <= fine
 
   claim reference_at(point, fine).shortened(coarse) == reference_at(point, coarse)
+}
+
+// So the cell of a shortened reference holds all of the original's.
+pub proof fn a_shortened_cell_is_around_the_original(
+  reference: Reference,
+  coarse: Precision,
+  point: GridPoint,
+) {
+  require coarse <= reference.precision(), cell_of(reference).contains(point)
+
+  claim cell_of(reference.shortened(coarse)).contains(point)
+
+  cell_holds_only_its_own_points(reference, point)
+  shortening_keeps_the_point(point, reference.precision(), coarse)
 }

@@ -29,6 +29,10 @@ pub fn Reference.precision(self) -> Precision { @pairs.size }
 
 // Returns the reference of the larger cell around this one that has at most `precision` pairs.
 pub fn Reference.shortened(self, precision: Precision) -> Reference {
+  claim result.zone == @zone
+  claim result.easting_letter == @easting_letter and result.northing_letter == @northing_letter
+  claim result.pairs == @pairs[..min(precision, @pairs.size)]
+
   Reference { ..self, pairs: @pairs.first_items(precision) }
 }
 
