@@ -4,9 +4,9 @@
 // nothing special happens at a pole or at the 180th meridian.
 
 import math { pi }
-import extra/dual { Dual, Elementary }
+import extra/dual { Dual }
 import ./cube { Face, face_toward }
-import ./position { Position, direction_of, position_of }
+import ./position { Direction, Position, direction_of, position_of }
 
 // An easting and a northing. T is a dual number when derivatives are needed too.
 pub data Plane<T: Float> { easting: T, northing: T }
@@ -23,17 +23,39 @@ fn Plane.swapped(self) -> Plane<T> { Plane { easting: @northing, northing: @east
 pub data Projected { face: Face, at: Plane<F64> }
 
 pub fn project(position: Position) -> Projected {
-  direction = direction_of(position)
-  face = face_toward(direction)
-  across = Plane { easting: direction.dot(face.east), northing: direction.dot(face.north) }
-  Projected { face, at: even_out(across / direction.dot(face.middle)) }
+  Sighting { face, angles } = sighting_of(direction_of(position))
+  Projected { face, at: even_out(angles) }
 }
 
 // The inverse of `project`.
-pub fn unproject(point: Projected) -> Position {
-  Projected { face, at } = point
-  on_cube = undo_even_out(at, max_steps) else panic("the inversion converges all over a face")
-  position_of(face.middle + face.east * on_cube.easting + face.north * on_cube.northing)
+pub fn unproject(point: Projected) -> Position { position_at(sighting_at(point)) }
+
+// A ray from the Earth's centre, by its angles east and north of a face's middle, in units of 45°.
+// All of the trigonometry is between a position and this, and the rest is arithmetic.
+pub data Sighting { face: Face, angles: Plane<F64> }
+
+const angle_unit = pi / 4.0
+
+fn sighting_of(direction: Direction) -> Sighting {
+  face = face_toward(direction)
+  across = Plane { easting: direction.dot(face.east), northing: direction.dot(face.north) }
+  Sighting { face, angles: angles_of(across / direction.dot(face.middle)) }
+}
+
+// Takes the point where the ray meets the face.
+fn angles_of(on_cube: Plane<F64>) -> Plane<F64> {
+  Plane { easting: on_cube.easting.atan(), northing: on_cube.northing.atan() } / angle_unit
+}
+
+fn position_at(sighting: Sighting) -> Position {
+  face = sighting.face
+  Plane { easting, northing } = sighting.angles * angle_unit
+  position_of(face.middle + face.east * easting.tan() + face.north * northing.tan())
+}
+
+pub fn sighting_at(point: Projected) -> Sighting {
+  angles = undo_even_out(point.at, max_steps) else panic("the inversion converges all over a face")
+  Sighting { face: point.face, angles }
 }
 
 // These were fitted to make cells as near to equal in area as they can be. Changing either moves
@@ -41,12 +63,11 @@ pub fn unproject(point: Projected) -> Position {
 const stretch = 0.085
 const stretch_falloff = 0.065
 
-// Takes the point where a ray from the Earth's centre meets a face, and moves it so that equal
-// squares cover nearly equal areas of the Earth. A point on an edge stays on that edge.
-fn even_out<T: Elementary>(on_cube: Plane<T>) -> Plane<T> {
-  angle = Plane { easting: on_cube.easting.atan(), northing: on_cube.northing.atan() } / (pi / 4.0)
-  squared = angle * angle
-  angle + angle * (1.0 - squared) * (stretch - stretch_falloff * squared.swapped())
+// Takes a ray's angles, and moves them so that equal squares cover nearly equal areas of the Earth.
+// A point on an edge stays on that edge.
+fn even_out<T: Float>(angles: Plane<T>) -> Plane<T> {
+  squared = angles * angles
+  angles + angles * (1.0 - squared) * (stretch - stretch_falloff * squared.swapped())
 }
 
 // About 50 nm on the ground, and well above the rounding in `even_out`.
@@ -72,8 +93,8 @@ fn undo_even_out(target: Plane<F64>, steps: Size) -> Plane<F64>? {
 // How far a result moves for a unit change in the input's easting, and in its northing.
 type Jacobian { per_easting: Plane<F64>, per_northing: Plane<F64> }
 
-fn even_out_with_jacobian(on_cube: Plane<F64>) -> (Plane<F64>, Jacobian) {
-  [x, y] = Dual.variables([on_cube.easting, on_cube.northing])
+fn even_out_with_jacobian(angles: Plane<F64>) -> (Plane<F64>, Jacobian) {
+  [x, y] = Dual.variables([angles.easting, angles.northing])
   Plane { easting, northing } = even_out(Plane { easting: x, northing: y })
   jacobian = Jacobian {
     per_easting: Plane { easting: easting.d[0], northing: northing.d[0] },

@@ -11,8 +11,8 @@ test "every position lands on a face's square" (position: Position) {
 test "a point on the cube's edge stays on it" {
   edge = each(-1.0, 1.0)
   along = F64(each(-10..=10)) / 10.0
-  expect even_out(Plane { easting: edge, northing: along }).easting == edge
-  expect even_out(Plane { easting: along, northing: edge }).northing == edge
+  expect even_out(angles_of(Plane { easting: edge, northing: along })).easting == edge
+  expect even_out(angles_of(Plane { easting: along, northing: edge })).northing == edge
 }
 
 test "the projection never folds, and areas differ by under 4%" {
@@ -21,8 +21,8 @@ test "the projection never folds, and areas differ by under 4%" {
     for j in -20..=20 {
       x = F64(i) / 20.0
       y = F64(j) / 20.0
-      (_, jacobian) = even_out_with_jacobian(Plane { easting: x, northing: y })
-      on_grid = jacobian.determinant()
+      (_, jacobian) = even_out_with_jacobian(angles_of(Plane { easting: x, northing: y }))
+      on_grid = jacobian.determinant() / ((1.0 + x * x) * (1.0 + y * y))  // by the slopes of atan
       on_earth = (1.0 + x * x + y * y).pow(-1.5)
       least = min(least, on_grid / on_earth)
       most = max(most, on_grid / on_earth)
