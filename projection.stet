@@ -3,6 +3,8 @@
 // A face's part of the Earth fills its square exactly, so the squares have no gaps or overlaps, and
 // nothing special happens at a pole or at the 180th meridian.
 
+part proofs/newton
+
 import math { pi }
 import extra/dual { Dual }
 import ./cube { Face, face_toward }
@@ -18,6 +20,11 @@ pub fn Plane.times(self, other: Plane<T>) -> Plane<T> {
 }
 
 fn Plane.swapped(self) -> Plane<T> { Plane { easting: @northing, northing: @easting } }
+
+// Neither coordinate is farther than `limit` from 0, or is NaN.
+pub fn is_within(point: Plane<F64>, limit: F64) -> Bool {
+  point.easting.abs() <= limit and point.northing.abs() <= limit
+}
 
 // A point on a face. Both coordinates run from -1 to 1.
 pub data Projected { face: Face, at: Plane<F64> }
@@ -73,17 +80,26 @@ fn even_out<T: Float>(angles: Plane<T>) -> Plane<T> {
 // About 50 nm on the ground, and well above the rounding in `even_out`.
 const tolerance = 1e-14
 
-// No point has been found to need more than 4.
+// Five are proved to be enough, and no point has been found to need more than four.
 const max_steps = 10
 
 // `even_out` has no inverse in closed form, so this uses Newton's method. It returns none if
 // `steps` weren't enough.
 fn undo_even_out(target: Plane<F64>, steps: Size) -> Plane<F64>? {
+  claim if result is some(angles) { is_within(even_out(angles) - target, 1e-14) }
+  claim if is_within(target, 1.0) and steps >= 5 {
+    result is some(angles) and is_within(angles, 1.1)
+  }
+
   var guess = target
-  for _ in 0..=steps {
+  proof if is_within(target, 1.0) { the_target_is_a_good_guess(target) }
+  for step in 0..=steps {
+    invariant if is_within(target, 1.0) { step <= 5 and is_on_course(guess, target, step) }
+
     (value, jacobian) = even_out_with_jacobian(guess)
     miss = value - target
-    if miss.easting.abs() <= tolerance and miss.northing.abs() <= tolerance { return guess }
+    if is_within(miss, tolerance) { return guess }
+    proof if is_within(target, 1.0) { a_step_stays_on_course(guess, target, step) }
     guess -= jacobian.solve(miss)
   }
 
@@ -94,6 +110,9 @@ fn undo_even_out(target: Plane<F64>, steps: Size) -> Plane<F64>? {
 type Jacobian { per_easting: Plane<F64>, per_northing: Plane<F64> }
 
 fn even_out_with_jacobian(angles: Plane<F64>) -> (Plane<F64>, Jacobian) {
+  claim identical(result.0, even_out(angles))
+  claim if is_within(angles, 1.1) { is_slope_at(angles, result.1) }
+
   [x, y] = Dual.variables([angles.easting, angles.northing])
   Plane { easting, northing } = even_out(Plane { easting: x, northing: y })
   jacobian = Jacobian {
