@@ -1,5 +1,7 @@
 // The tilted cube that the Earth is projected onto. Changing its tilt moves every reference.
 
+part proofs/faces
+
 import ./position { Direction, Position, direction_of }
 
 // Where the middle of the front face lies.
@@ -31,10 +33,38 @@ pub table Face | middle: Direction | east: Direction | north: Direction {
 
 // Returns the face that `direction` passes through. On an edge, that's the first in the table.
 pub fn face_toward(direction: Direction) -> Face {
+  claim if direction.is_usable() { is_first_nearest(direction, result, Face.all.size) }
+
   var nearest = Face.front
-  for face in Face.all {
+  for i, face in Face.all {
+    invariant if direction.is_usable() {
+      Int(nearest) <= i and is_first_nearest(direction, nearest, i)
+    }
+
+    proof if direction.is_usable() { dots_are_finite(direction) }
     if direction.dot(face.middle) > direction.dot(nearest.middle) { nearest = face }
   }
 
   nearest
+}
+
+// The ray meets the face's plane within its square, and well in front of the Earth's centre.
+pub spec fn passes_through(direction: Direction, face: Face) -> Bool {
+  out = direction.dot(face.middle)
+  0.2 <= out <= 4.0
+    and direction.dot(face.east).abs() <= out + 1e-13
+    and direction.dot(face.north).abs() <= out + 1e-13
+}
+
+// Of the first `count` faces, none has its middle nearer to the ray, and none before it as near.
+spec fn is_first_nearest(direction: Direction, face: Face, count: Int) -> Bool {
+  every other: Face {
+    if Int(other) < Int(face) {
+      direction.dot(other.middle) < direction.dot(face.middle)
+    } else if Int(other) < count {
+      direction.dot(other.middle) <= direction.dot(face.middle)
+    } else {
+      true
+    }
+  }
 }

@@ -89,9 +89,16 @@ fn locate(place: Position) -> GridPoint {
 const cells_per_unit = F64(face_size) / 2.0
 
 fn offset_of(coordinate: F64) -> Offset {
-  offset = ((coordinate + 1.0) * cells_per_unit).to_int(0, face_size)
-    else panic("a projected point is on its face")
+  offset = whole_cells_before(coordinate) else panic("a projected point is on its face")
 
   // A face has no cell beyond its far edge, so the last cell includes that edge.
   min(offset, face_size - 1)
+}
+
+// Returns none if the coordinate is a whole cell or more off its face.
+fn whole_cells_before(coordinate: F64) -> Int? {
+  claim if result is some(cells) { 0 <= cells <= face_size }
+  claim if coordinate.abs() <= 1.0 + 2e-8 { result is not none }
+
+  ((coordinate + 1.0) * cells_per_unit).to_int(0, face_size)
 }

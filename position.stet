@@ -36,8 +36,20 @@ pub Direction is vector
 
 pub fn Direction.dot(self, other: Direction) -> F64 { @x * other.x + @y * other.y + @z * other.z }
 
+// All that encoding needs of `sin` and `cos` in order not to panic: no part of the direction is
+// huge or NaN, and they aren't all tiny.
+pub fn Direction.is_usable(self) -> Bool {
+  @x.abs() <= 2.0
+    and @y.abs() <= 2.0
+    and @z.abs() <= 2.0
+    and (@x.abs() >= 0.5 or @y.abs() >= 0.5 or @z.abs() >= 0.5)
+}
+
 // Returns a direction of length 1.
 pub fn direction_of(position: Position) -> Direction {
+  // The prover can't follow `sin` and `cos`.
+  tested claim result.is_usable() and result.dot(result).is_near(1.0, 1e-15)
+
   // A pole and the 180th meridian have more than one longitude. Each must give the same bits, or
   // rounding could put one place in two cells.
   if position.latitude.abs() == 90.0 {

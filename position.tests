@@ -27,3 +27,24 @@ test "a position comes back from its direction" (position: Position) {
     expect min(turn, 360.0 - turn) < 1e-12
   }
 }
+
+// The proof that encoding never panics rests on this. `sin` and `cos` are likeliest to go wrong
+// at the multiples of 45°, so this tries the nearest floats on both sides too.
+test "positions at whole degrees, and next to them, have a usable direction of length 1" {
+  north = each(-1.0, 0.0, 1.0)
+  east = each(-1.0, 0.0, 1.0)
+  for latitude in -90..=90 {
+    for longitude in -180..=180 by 5 {
+      direction = direction_of(
+        Position(
+          next_to(latitude, north).clamp(-90.0, 90.0),
+          next_to(longitude, east).clamp(-180.0, 180.0),
+        )
+      )
+
+      expect direction.is_usable() and direction.dot(direction).is_near(1.0, 1e-15)
+    }
+  }
+}
+
+fn next_to(degrees: Int, nudge: F64) -> F64 { F64(degrees).nextafter(F64(degrees) + nudge) }

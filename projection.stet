@@ -3,7 +3,7 @@
 // A face's part of the Earth fills its square exactly, so the squares have no gaps or overlaps, and
 // nothing special happens at a pole or at the 180th meridian.
 
-part proofs/newton
+part proofs/edges, proofs/newton
 
 import math { pi }
 import extra/dual { Dual }
@@ -30,7 +30,11 @@ pub fn is_within(point: Plane<F64>, limit: F64) -> Bool {
 pub data Projected { face: Face, at: Plane<F64> }
 
 pub fn project(position: Position) -> Projected {
+  // Rounding may take a point this far over an edge, which is a tenth of the smallest cell.
+  claim if direction_of(position).is_usable() { is_within(result.at, 1.0 + 2e-8) }
+
   Sighting { face, angles } = sighting_of(direction_of(position))
+  proof if is_within(angles, 1.0 + 1e-8) { evening_out_stays_on_the_face(angles) }
   Projected { face, at: even_out(angles) }
 }
 
@@ -44,9 +48,18 @@ pub data Sighting { face: Face, angles: Plane<F64> }
 const angle_unit = pi / 4.0
 
 fn sighting_of(direction: Direction) -> Sighting {
+  claim if direction.is_usable() { is_within(result.angles, 1.0 + 1e-8) }
+
   face = face_toward(direction)
   across = Plane { easting: direction.dot(face.east), northing: direction.dot(face.north) }
-  Sighting { face, angles: angles_of(across / direction.dot(face.middle)) }
+  out = direction.dot(face.middle)
+  proof if direction.is_usable() {
+    cube.the_ray_passes_through_the_nearest_face(direction)
+    angle_is_at_most_45_degrees(across.easting, out)
+    angle_is_at_most_45_degrees(across.northing, out)
+  }
+
+  Sighting { face, angles: angles_of(across / out) }
 }
 
 // Takes the point where the ray meets the face.

@@ -2,6 +2,7 @@
 
 import ./grammar { mark_count, says }
 import ./gridref { Position, Precision, Reference }
+import ./position { direction_of }
 import ./reference { spells }
 
 pub proof fn what_is_written_reads_back(named: Reference) {
@@ -56,8 +57,18 @@ pub proof fn i_and_o_are_never_written(named: Reference) {
   claim not named.text().has('I') and not named.text().has('O')
 }
 
-// The laws below are about calls that return. That the trigonometry never leads to a panic is only
-// tested.
+// That `sin` and `cos` give every position a usable direction is only tested.
+pub fn encoding_never_panics(place: Position, precision: Precision) {
+  require direction_of(place).is_usable()
+
+  claim never panics
+  claim terminates
+
+  _ = gridref.encode(place, precision)
+  _ = gridref.zone_of(place)
+}
+
+// The laws below are about calls that return.
 
 pub proof fn decoding_then_encoding_changes_nothing(named: Reference) {
   claim if gridref.decode(named.text()) returns place {
