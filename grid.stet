@@ -27,6 +27,10 @@ pub fn Cell.contains(self, point: GridPoint) -> Bool {
     and @south <= point.northing < @south + @size
 }
 
+pub spec fn Cell.is_on_its_face(self) -> Bool {
+  0 <= @west < @west + @size <= face_size and 0 <= @south < @south + @size <= face_size
+}
+
 table cell_size(precision: Precision) -> Int {
   0 => square_size
   1 => 10_000
@@ -146,12 +150,7 @@ proof fn cell_shares_digits(start: Int, offset: Int, fine: Precision, coarse: Pr
 }
 
 // Nor does a cell reach off its face, where there'd be no points for the law above to speak of.
-pub proof fn cell_is_on_its_face(reference: Reference) {
-  spec cell = cell_of(reference)
-
-  claim 0 <= cell.west < cell.west + cell.size <= face_size
-  claim 0 <= cell.south < cell.south + cell.size <= face_size
-}
+pub proof fn cell_is_on_its_face(reference: Reference) { claim cell_of(reference).is_on_its_face() }
 
 // Dropping pairs gives the reference that the point has at the lower precision.
 pub proof fn shortening_keeps_the_point(point: GridPoint, fine: Precision, coarse: Precision) {

@@ -3,10 +3,11 @@
 pub module
 
 import ./grammar { says }
-import ./grid { GridPoint, Offset, face_size }
+import ./grid { GridPoint }
 import ./parsing
+import ./placing { has_sound_trigonometry, is_middle }
 import ./position
-import ./projection { Plane, Projected }
+import ./projection
 import ./reference
 
 pub type Position = position.Position
@@ -48,6 +49,8 @@ pub fn parse(text: Str) -> Reference fails ParseError {
 // Reads a reference, and returns the centre of the cell that it names. A shortened reference names
 // a larger cell. To learn how large, use `parse` and `centre`.
 pub fn decode(text: Str) -> Position fails ParseError {
+  claim never panics except [centre, position.position_of]
+  claim terminates
   claim succeeds == parse(text) succeeds
   claim if parse(text) fails error { fails error }
   claim if succeeds { identical(result, centre(parse(text))) }
@@ -63,42 +66,22 @@ pub fn centre(named: Reference) -> Position {
   claim encode(result, named.precision()) == named
   claim zone_of(result) == named.zone
 
-  cell = grid.cell_of(named)
-  corner = Plane { easting: F64(cell.west), northing: F64(cell.south) }
-  diagonal = Plane { easting: F64(cell.size), northing: F64(cell.size) }
-  at = (corner + diagonal / 2.0) / cells_per_unit - 1.0
-  place = projection.unproject(Projected { face: cell.face, at })
+  // It's the very centre, to a millionth of the smallest cell.
+  claim if has_sound_trigonometry(grid.cell_of(named)) {
+    is_middle(projection.project(result), grid.cell_of(named), 1e-6)
+  }
 
-  // The inversion's accuracy isn't proved, and a panic is better than a team in the wrong place.
-  if not cell.contains(locate(place)) { panic("a cell's centre is inside it") }
+  // The prover can't follow `sin`, `cos`, `tan` and `atan2`.
+  tested claim has_sound_trigonometry(grid.cell_of(named))
+
+  proof grid.cell_is_on_its_face(named)
+
+  // Only faulty trigonometry can fail here, and a panic is better than a team in the wrong place.
+  place = placing.centre_of(grid.cell_of(named)) else panic("a cell's centre is inside it")
   proof grid.cell_holds_only_its_own_points(named, locate(place))
   place
 }
 
-// Returns the smallest cell that contains `place`.
 fn locate(place: Position) -> GridPoint {
-  point = projection.project(place)
-  GridPoint {
-    face: point.face,
-    easting: offset_of(point.at.easting),
-    northing: offset_of(point.at.northing),
-  }
-}
-
-// A face runs from -1 to 1 in the projection.
-const cells_per_unit = F64(face_size) / 2.0
-
-fn offset_of(coordinate: F64) -> Offset {
-  offset = whole_cells_before(coordinate) else panic("a projected point is on its face")
-
-  // A face has no cell beyond its far edge, so the last cell includes that edge.
-  min(offset, face_size - 1)
-}
-
-// Returns none if the coordinate is a whole cell or more off its face.
-fn whole_cells_before(coordinate: F64) -> Int? {
-  claim if result is some(cells) { 0 <= cells <= face_size }
-  claim if coordinate.abs() <= 1.0 + 2e-8 { result is not none }
-
-  ((coordinate + 1.0) * cells_per_unit).to_int(0, face_size)
+  placing.point_at(projection.project(place)) else panic("a projected point is on its face")
 }

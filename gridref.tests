@@ -1,6 +1,7 @@
 import random
 import ./cube
 import ./model
+import ./projection { Plane, Projected }
 
 fn written(latitude: F64, longitude: F64) -> Text { "{encode(Position(latitude, longitude), 5)}" }
 
@@ -30,11 +31,6 @@ test "a place with several longitudes has one reference" (place: Position) {
   pole = each(90.0, -90.0)
   expect written(pole, place.longitude) == written(pole, 0.0)
   expect written(place.latitude, 180.0) == written(place.latitude, -180.0)
-}
-
-test "a face's edges are in its first and last cells" {
-  expect offset_of(-1.0) == 0
-  expect offset_of(1.0) == face_size - 1
 }
 
 test "a shortened reference gives the centre of its larger cell" {

@@ -19,6 +19,15 @@ test "the axes point to the ends of the ranges" {
   expect position_of(Direction { x: 0.0, y: 0.0, z: -2.0 }) == Position(-90.0, 0.0)
 }
 
+test "every direction has a position in range, however near to an axis it is" {
+  x = each(0.0, 5e-324, 1e-17, 1e-8, 1.0, 2.0) * each(1.0, -1.0)
+  y = each(0.0, 5e-324, 1e-17, 1e-8, 1.0, 2.0) * each(1.0, -1.0)
+  for z in [-2.0, -1.0, -1e-17, 1e-17, 1.0, 2.0] {
+    Position { latitude, longitude } = position_of(Direction { x, y, z })
+    expect latitude.abs() <= 90.0 and longitude.abs() <= 180.0
+  }
+}
+
 test "a position comes back from its direction" (position: Position) {
   back = position_of(direction_of(position))
   expect (back.latitude - position.latitude).abs() < 1e-12

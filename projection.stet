@@ -30,6 +30,10 @@ pub fn is_within(point: Plane<F64>, limit: F64) -> Bool {
 pub data Projected { face: Face, at: Plane<F64> }
 
 pub fn project(position: Position) -> Projected {
+  spec sighting = sighting_of(direction_of(position))
+
+  claim result.face == sighting.face and identical(result.at, even_out(sighting.angles))
+
   // Rounding may take a point this far over an edge, which is a tenth of the smallest cell.
   claim if direction_of(position).is_usable() { is_within(result.at, 1.0 + 2e-8) }
 
@@ -39,7 +43,21 @@ pub fn project(position: Position) -> Projected {
 }
 
 // The inverse of `project`.
-pub fn unproject(point: Projected) -> Position { position_at(sighting_at(point)) }
+pub fn unproject(point: Projected) -> Position {
+  proved require is_within(point.at, 1.0)
+
+  claim if comes_back(sighting_at(point)) {
+    project(result).face == point.face and is_within(project(result).at - point.at, 2e-13)
+  }
+
+  sighting = sighting_at(point)
+  place = position_at(sighting)
+  proof if comes_back(sighting) {
+    a_small_turn_is_a_small_move(sighting.angles, sighting_of(direction_of(place)).angles, point.at)
+  }
+
+  place
+}
 
 // A ray from the Earth's centre, by its angles east and north of a face's middle, in units of 45°.
 // All of the trigonometry is between a position and this, and the rest is arithmetic.
@@ -73,7 +91,18 @@ fn position_at(sighting: Sighting) -> Position {
   position_of(face.middle + face.east * easting.tan() + face.north * northing.tan())
 }
 
+// All that decoding needs of the trigonometry: a ray's position is sighted along the same ray
+// again, to within about 100 nm on the ground.
+pub spec fn comes_back(sighting: Sighting) -> Bool {
+  again = sighting_of(direction_of(position_at(sighting)))
+  again.face == sighting.face and is_within(again.angles - sighting.angles, 2e-14)
+}
+
 pub fn sighting_at(point: Projected) -> Sighting {
+  proved require is_within(point.at, 1.0)
+
+  claim never panics
+
   angles = undo_even_out(point.at, max_steps) else panic("the inversion converges all over a face")
   Sighting { face: point.face, angles }
 }

@@ -58,3 +58,33 @@ test "unprojecting gives back the position, to within a micrometre" (position: P
   miss = direction_of(unproject(project(position))) - direction_of(position)
   expect miss.dot(miss).sqrt() * 6_371_000.0 < 1e-6
 }
+
+// The proofs about decoding allow the trigonometry ten times this error. A cell's centre is always
+// at least 1e-7 inside its face.
+fn expect_to_come_back(sighting: Sighting) {
+  again = sighting_of(direction_of(position_at(sighting)))
+  expect again.face == sighting.face and is_within(again.angles - sighting.angles, 2e-15)
+}
+
+test "a ray comes back from its position, all over a face and up to its edges" {
+  face = each(Face.all)
+  for i in -60..=60 {
+    for j in -60..=60 {
+      angles = Plane { easting: F64(i), northing: F64(j) } / 60.0 * (1.0 - 5e-8)
+      expect_to_come_back(Sighting { face, angles })
+    }
+  }
+}
+
+test "so do the rays around the poles and the 180th meridian" {
+  place = each(Position(90.0, 0.0), Position(-90.0, 0.0), Position(-16.8, 180.0))
+  Sighting { face, angles } = sighting_of(direction_of(place))
+  for digits in 1..=17 {
+    for i in -2..=2 {
+      for j in -2..=2 {
+        nudge = Plane { easting: F64(i), northing: F64(j) } * (10.0).powi(-digits) / 2.0
+        expect_to_come_back(Sighting { face, angles: angles + nudge })
+      }
+    }
+  }
+}

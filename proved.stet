@@ -1,7 +1,9 @@
 // Laws about the calls that the package's users make. Users can't import this file.
 
 import ./grammar { mark_count, says }
+import ./grid
 import ./gridref { Position, Precision, Reference }
+import ./placing { has_sound_trigonometry }
 import ./position { direction_of }
 import ./reference { spells }
 
@@ -66,6 +68,17 @@ pub fn encoding_never_panics(place: Position, precision: Precision) {
 
   _ = gridref.encode(place, precision)
   _ = gridref.zone_of(place)
+}
+
+// That a ray's position is sighted along the same ray again is only tested. So is the range of
+// `atan2`, which `position_of` checks. `decode` claims that it has no panics but those of `centre`.
+pub fn centre_never_panics(named: Reference) {
+  proved require has_sound_trigonometry(grid.cell_of(named))
+
+  claim never panics except [position.position_of]
+  claim terminates
+
+  _ = gridref.centre(named)
 }
 
 // The laws below are about calls that return.

@@ -152,3 +152,40 @@ proof fn a_step_stays_on_course(guess: Plane<F64>, target: Plane<F64>, step: Int
   the_errors_add_up(before.easting, after.easting, target.easting, moved.easting, step)
   the_errors_add_up(before.northing, after.northing, target.northing, moved.northing, step)
 }
+
+// An error in the trigonometry isn't made much larger by `even_out`.
+proof fn a_small_turn_is_a_small_move(angles: Plane<F64>, again: Plane<F64>, target: Plane<F64>) {
+  require is_within(angles, 1.1), is_within(again - angles, 2e-14)
+  require is_within(target, 1.0), is_within(even_out(angles) - target, 1e-14)
+
+  claim is_within(even_out(again) - target, 2e-13)
+
+  prove is_within(again, 1.11)
+
+  spec turn = again - angles
+  a_tiny_change_stays_tiny(angles, turn)
+  rounding_a_turn_is_harmless(angles, again)
+  spec start = even_out(angles)
+  spec turned = even_out(angles + turn)
+  spec end = even_out(again)
+  three_gaps_add_up(target.easting, start.easting, turned.easting, end.easting)
+  three_gaps_add_up(target.northing, start.northing, turned.northing, end.northing)
+}
+
+proof fn rounding_a_turn_is_harmless(angles: Plane<F64>, again: Plane<F64>) {
+  require is_within(angles, 1.1), is_within(again, 1.11)
+
+  claim is_within(even_out(again) - even_out(angles + (again - angles)), 5e-14)
+}
+
+proof fn three_gaps_add_up(a: F64, b: F64, c: F64, d: F64) {
+  require a.abs() <= 1.0, (b - a).abs() <= 1e-14, (c - b).abs() <= 1e-13, (d - c).abs() <= 5e-14
+
+  claim (d - a).abs() <= 2e-13
+}
+
+proof fn a_tiny_change_stays_tiny(angles: Plane<F64>, turn: Plane<F64>) {
+  require is_within(angles, 1.1), is_within(turn, 2e-14)
+
+  claim is_within(even_out(angles + turn) - even_out(angles), 1e-13)
+}
