@@ -50,25 +50,6 @@ pub proof fn the_written_form_says_it(text: [u8], named: Reference) {
   require spells(text, named)
 
   claim says(text, named)
-
-  written_pairs_say_it(text, named, 0)
-  prove says_from(text, 4, named, 3)
-  prove says_from(text, 3, named, 2)
-  prove says_from(text, 2, named, 2)
-  prove says_from(text, 1, named, 1)
-}
-
-proof fn written_pairs_say_it(text: [u8], named: Reference, i: Int) {
-  require spells(text, named), 0 <= i <= named.pairs.size
-  decreases named.pairs.size - i
-
-  claim says_from(text, 5 + 3 * i, named, 4 + 2 * i)
-
-  if i < named.pairs.size {
-    written_pairs_say_it(text, named, i + 1)
-    prove says_from(text, 7 + 3 * i, named, 5 + 2 * i)
-    prove says_from(text, 6 + 3 * i, named, 4 + 2 * i)
-  }
 }
 
 // Every third byte of the written form is a space.
@@ -78,10 +59,7 @@ pub proof fn written_marks(text: [u8], named: Reference, size: Int) {
 
   claim mark_count(text[..size]) == size - size / 3
 
-  if size > 0 {
-    written_marks(text, named, size - 1)
-    prove is_space(text[size - 1]) == (size % 3 == 0) by { cases size }
-  }
+  if size > 0 { written_marks(text, named, size - 1) }
 }
 
 pub proof fn no_mark_is_skipped(text: [u8], at: Int, named: Reference, done: Int) {

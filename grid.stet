@@ -107,9 +107,7 @@ pub proof fn zones_are_squares_of_a_face(a: GridPoint, b: GridPoint) {
 }
 
 pub proof fn each_pair_makes_a_cell_a_tenth_as_wide(reference: Reference) {
-  claim cell_of(reference).size * 10.power(reference.pairs.size) == 100_000 by {
-    cases reference.pairs.size
-  }
+  claim cell_of(reference).size * 10.power(reference.pairs.size) == 100_000
 }
 
 // No cell reaches across a zone edge, and no two cells of one precision overlap.

@@ -33,7 +33,6 @@ pub proof fn cut_off_text_is_never_misread(named: Reference, whole: Str, heard: 
   }
 
   grammar.no_mark_is_skipped(whole, 0, named, 0)
-  prove marks <= mark_count(whole)
   if gridref.parse(heard) returns parsed { grammar.no_mark_is_skipped(heard, 0, parsed, 0) }
   if marks >= 4 and marks % 2 == 0 {
     grammar.a_beginning_says_less(whole, heard, 0, named, named.shortened(marks / 2 - 2), 0)
@@ -113,7 +112,6 @@ pub proof fn a_dropped_line_never_sends_a_team_elsewhere(
   spec sent = gridref.encode(place, precision)
   cut_off_text_is_never_misread(sent, whole, heard)
   grammar.no_mark_is_skipped(whole, 0, sent, 0)
-  prove mark_count(heard) <= mark_count(whole)
   if mark_count(heard) >= 4 {
     shortening_is_encoding_less_precisely(place, precision, mark_count(heard) / 2 - 2)
   }

@@ -7,8 +7,6 @@ proof fn angle_is_at_most_45_degrees(across: F64, out: F64) {
 
   claim ((across / out).atan() / angle_unit).abs() <= 1.0 + 1e-8
 
-  prove across.abs() <= 5.0
-
   atan_of_at_most_one(across / out)
 }
 
@@ -35,13 +33,4 @@ proof fn evening_out_stays_on_the_face(angles: Plane<F64>) {
   require is_within(angles, 1.0 + 1e-8)
 
   claim is_within(even_out(angles), 1.0 + 2e-8)
-
-  easting_stays_on_the_face(angles.easting, angles.northing)
-  easting_stays_on_the_face(angles.northing, angles.easting)
-}
-
-proof fn easting_stays_on_the_face(a: F64, b: F64) {
-  require a.abs() <= 1.0 + 1e-8, b.abs() <= 1.0 + 1e-8
-
-  claim even_out(Plane { easting: a, northing: b }).easting.abs() <= 1.0 + 2e-8
 }

@@ -59,7 +59,6 @@ proof fn the_stretch_is_small(a: F64, b: F64) {
   require a.abs() <= 1.0, b.abs() <= 1.0
 
   claim (even_out(Plane { easting: a, northing: b }).easting - a).abs() <= 0.04 by {
-    cases a < 0.0
     cases a.abs() < 0.5
   }
 }
@@ -125,7 +124,7 @@ proof fn the_errors_add_up(before: F64, after: F64, target: F64, moved: F64, ste
   require (moved - (before - target)).abs() <= 1e-15
   require (after - before + moved).abs() <= worst_miss(step + 1) - 3e-15
 
-  claim (after - target).abs() <= worst_miss(step + 1) by { cases step }
+  claim (after - target).abs() <= worst_miss(step + 1)
 }
 
 proof fn a_step_stays_on_course(guess: Plane<F64>, target: Plane<F64>, step: Int) {
