@@ -48,13 +48,32 @@ Either case is read, and spaces are optional, but a space can't split the zone o
 Easting and northing follow the grid, and not the compass. A cell's sides can be some 30% off its rough width, and it's skewed near the cube's corners, so work out distances and bearings from decoded positions.
 
 ## What's proved
-- A written reference never has an I or an O, and has as many easting digits as northing digits.
-- Parsing a written reference gives back the same zone, letters and digits.
-- A written reference that's cut off is refused if it ends before the second letter or inside a pair. Otherwise it's read with the pairs that got through.
-- Dropping pairs gives the reference that the same position has at the lower precision.
+**Text**
+- A written reference never has an I or an O, and has as many easting digits as northing digits. Parsing it gives back the same zone, letters and digits.
+- `parse` and `decode` read every spelling of a reference as that reference, and refuse all other text. A spelling is in either case, with any spaces that don't split the zone or a pair. grammar.stet defines it.
+- Any spelling that's cut off is refused if it ends before the second letter or inside a pair. Otherwise it's read with the pairs that got through.
+- `parse` ends without a panic on any text. `decode` ends too, and has no panics but those of `centre`.
+
+**The grid**
 - Once a position is projected to a point of the grid, its reference names that point's zone and a cell that contains it. No cell of the grid reaches across a zone edge.
-- Parsing ends without a panic on any text.
+- Dropping pairs gives the reference that the same position has at the lower precision. Each one makes the cell ten times as wide on the grid, around the same place.
 
-**Checked on every call:** a decoded centre encodes to the same reference. Decoding panics if it wouldn't, which no test has made it do.
+**The arithmetic,** with its rounding
+- Newton's method converges at every point of a face.
 
-**Only tested:** the projection, its inversion, that decoding gives the very centre, the distances and areas above, and how text other than the written form is read or refused. The tests compare with a plain model in spherical trigonometry, and cover every lettered square, every zone's corners, both sides of zone edges, the poles and the 180th meridian.
+### Where the proofs stop
+The prover can't follow `sin`, `cos`, `tan` or `atan2`. So each of these is proved given a fact about them that's only tested.
+
+| Proved | Given that |
+|-|-|
+| `encode` and `zone_of` never panic. | The position's direction from the Earth's centre isn't tiny, huge or NaN. |
+| `centre` and `decode` never panic, and give a position that projects to the very centre of the cell, to a millionth of the smallest cell. | Turning the centre's two angles into a latitude and a longitude gives numbers in range, and turning those back gives the same face and angles, to about 100 nm. |
+
+Tests try both facts at the poles, the 180th meridian and all over the Earth, and the second up to the edges of each face, where the error stays under a tenth of what's allowed.
+
+**Checked on every call:** a decoded centre encodes to the same reference, and decoding panics if it wouldn't. So even with faulty trigonometry, a reference that's cut off never decodes to a place outside the caller's cell at the precision that got through.
+
+**Only tested:**
+- That the projection is the one described above. Tests compare it with a plain model in spherical trigonometry, and with fixed references. They cover every lettered square, every zone's corners and both sides of zone edges.
+- Distances and areas on the ground, measured on a sphere for 625 cells of each face at each precision, including those at its corners and edges. Sides are from 0.72 to 1.26 of the rough width, and no corner is over 0.89 of it from the centre.
+- Which problem and offset a refusal gives.
