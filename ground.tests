@@ -1,6 +1,5 @@
 // Measures cells on the ground, to keep the figures in README.md true.
 
-import arrays
 import ./cube { Face }
 import ./grid { Cell, GridPoint, face_size }
 import ./gridref { Position, Precision, Reference }
@@ -17,10 +16,10 @@ fn cells_all_over(face: Face, precision: Precision) -> List<Reference> {
 }
 
 // Returns a cell's corners, in order around it. Each is a micrometre or so inside the cell.
-fn corners_of(cell: Cell) -> [Position; 4] {
+fn corners_of(cell: Cell) -> List<Position> {
   near = 1e-6
   far = F64(cell.size) - near
-  arrays.map([(near, near), (far, near), (far, far), (near, far)], ((east, north)) => {
+  [(near, near), (far, near), (far, far), (near, far)].map(((east, north)) => {
     offsets = Plane { easting: F64(cell.west) + east, northing: F64(cell.south) + north }
     projection.unproject(Projected { face: cell.face, at: offsets / 4_800_000.0 - 1.0 })
   })
@@ -80,7 +79,7 @@ test "cells of one precision have areas within 4% of each other" {
   var least = F64.infinity(), most = 0.0
   for face in Face.all {
     for named in cells_all_over(face, precision) {
-      [a, b, c, d] = corners_of(grid.cell_of(named))
+      [a, b, c, d] = corners_of(grid.cell_of(named)) else panic("a cell has four corners")
       area = area_of(a, b, c) + area_of(a, c, d)
       least = min(least, area)
       most = max(most, area)
