@@ -71,7 +71,7 @@ The prover can't follow `sin`, `cos`, `tan` or `atan2`. So each of these is prov
 
 Tests try both facts at the poles, the 180th meridian and all over the Earth, and the second up to the edges of each face, where the error stays under a tenth of what's allowed.
 
-**Checked on every call:** a decoded centre encodes to the same reference, and decoding panics if it wouldn't. So even with faulty trigonometry, a reference that's cut off never decodes to a place outside the caller's cell at the precision that got through.
+**Checked on every call:** a decoded centre encodes to the same reference, and decoding panics if it wouldn't. Given that check, it's proved that a caller's reference, cut off anywhere, can only decode to a place with the same reference as the caller's, at the precision that got through.
 
 **Only tested:**
 - That the projection is the one described above. Tests compare it with a plain model in spherical trigonometry, and with fixed references. They cover every lettered square, every zone's corners and both sides of zone edges.
