@@ -18,6 +18,16 @@ test "known places keep their references" {
   expect written(-16.8, 180.0) == "42 ET 34 14 99 58 72"        // the 180th meridian
 }
 
+// These were worked out to 50 digits. No other position in quarter degrees is exactly on an edge.
+test "a position exactly on a zone edge is in the zone to its grid east or north" {
+  expect written(30.0, 20.0) == "11 AA 00 00 00 00 00"
+  expect written(-30.0, -160.0) == "43 AA 00 00 00 00 00"
+  expect written(0.0, 110.0) == "27 AM 05 02 08 05 05"
+  expect written(0.0, -70.0) == "55 AN 04 07 01 04 04"
+  expect written(60.0, -160.0) == "75 MA 50 20 80 50 50"
+  expect written(-60.0, 20.0) == "91 MA 50 20 80 50 50"
+}
+
 test "encoding agrees with the plain model all over the Earth" {
   var rng = random.new(1)
   for _ in 0..20_000 {
