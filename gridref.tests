@@ -144,6 +144,20 @@ test "so is every corner of every zone, including where three faces meet" {
   }
 }
 
+test "all along the zone edges that cross a face's middle, the edge goes east or north" {
+  face = each(cube.Face.all)
+  for i in -2_000..=2_000 {
+    along = F64(i) / 2_001.0
+    on_west_edge = encoded_at(face, Plane { easting: 0.0, northing: along })
+    on_south_edge = encoded_at(face, Plane { easting: along, northing: 0.0 })
+    expect on_west_edge.west == 4_800_000 and on_south_edge.south == 4_800_000
+  }
+}
+
+fn encoded_at(face: cube.Face, at: Plane<F64>) -> grid.Cell {
+  grid.cell_of(encode(projection.unproject(Projected { face, at }), 5))
+}
+
 test "the nearest positions on either side of a zone edge each stay in their own zone" {
   var rng = random.new(3)
   for _ in 0..500 {

@@ -30,9 +30,11 @@ fn offset_of(coordinate: F64) -> Offset? {
 
   claim if coordinate.abs() <= 1.0 + 2e-8 { result is not none }
 
-  // A point exactly on an edge is in the cell after it.
-  claim if 0.0 <= cells < 9_600_000.0 {
-    result is some(offset) and F64(offset) <= cells < F64(offset) + 1.0
+  // A point on an edge is in the cell after it, even if rounding left it a few nanometres short. No
+  // point is given a cell that it's farther from than that, unless it's off the face there.
+  claim if result is some(offset) {
+    (offset == 0 or F64(offset) - cells <= 2e-8)
+      and (offset == 9_599_999 or F64(offset + 1) - cells >= 7e-9)
   }
 
   before = try ((coordinate + 1.0) * cells_per_unit).to_int(0, face_size)
