@@ -15,7 +15,7 @@
 7. The position that comes back is within one cell of the position that was encoded, anywhere on Earth.
 
 ## Other rules
-- A point exactly on an edge belongs to the cell on its grid east or north. On an edge between two faces, it belongs to the one that cube.stet lists first.
+- A point on an edge belongs to the cell on its grid east or north. To allow for rounding, a point within about 10 nm of a cell's edge counts as on it. Exactly on an edge between two faces, it belongs to the one that cube.stet lists first.
 - Longitudes 180 and -180 give the same reference, and so does every longitude at a pole.
 - A zone is always two digits. `7 KD` is refused, since it may be what was heard of `37 KD`.
 - Tabs and line ends count as spaces. No other separator is read.

@@ -9,6 +9,10 @@ import ./projection { Plane, Projected, is_within }
 // A face runs from -1 to 1 in the projection.
 const cells_per_unit = F64(face_size) / 2.0
 
+// Rounding can leave a position that's exactly on an edge, as 30°N 20°E is, a few nanometres short
+// of it. So a point that's short by this fraction of a cell, about 10 nm, counts as on it.
+const edge_margin = 1e-8
+
 // Returns the smallest cell that contains `point`, or none if that's a cell or more off its face.
 pub fn point_at(point: Projected) -> GridPoint? {
   claim if is_within(point.at, 1.0 + 2e-8) { result is not none }
@@ -37,7 +41,7 @@ fn offset_of(coordinate: F64) -> Offset? {
       and (offset == 9_599_999 or F64(offset + 1) - cells >= 7e-9)
   }
 
-  before = try ((coordinate + 1.0) * cells_per_unit).to_int(0, face_size)
+  before = try ((coordinate + 1.0) * cells_per_unit + edge_margin).to_int(0, face_size)
 
   // A face has no cell beyond its far edge, so the last cell includes that edge.
   min(before, face_size - 1)
