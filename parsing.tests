@@ -39,6 +39,11 @@ test "a sixth pair is refused" {
   expect refusal("07 KD 11 22 33 44 55 66") == (:too_many_pairs, 21)
 }
 
+test "after the fifth pair, a refusal doesn't ask for another" {
+  expect refusal("07 KD 11 22 33 44 55.") == (:too_many_pairs, 20)
+  expect refusal("07 KD 11 22 33 44 55 {each("6", "6 6", "over")}") == (:too_many_pairs, 21)
+}
+
 test "a refusal says what was expected, and where" {
   error = ParseError { problem: :bad_zone, offset: 2 }
   expect "{error}" == "at offset 2, expected a zone from 01 to 96"
