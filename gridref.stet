@@ -42,6 +42,7 @@ pub fn parse(text: Str) -> Reference fails ParseError {
 
   // Every spelling of a reference is read as that reference, and any other text is refused.
   claim every named: Reference { says(text, named) == (succeeds and result == named) }
+  claim if fails error { parsing.asks_for_what_is_next(error, text) }
 
   parsing.parse(text)
 }

@@ -1,6 +1,6 @@
 // Reads a reference from text.
 
-import ./grammar { may_pause, says, says_from }
+import ./grammar { mark_count, may_pause, says, says_from }
 import ./reference { Digit, Letter, Pair, Reference, Zone, max_precision, zone_count }
 
 pub type Problem = bad_zone | bad_letter | bad_pair | too_many_pairs
@@ -21,12 +21,24 @@ pub ParseError is Shown {
   }
 }
 
+// A refusal asks for what comes after the marks that were read. After 14, nothing does.
+pub spec fn asks_for_what_is_next(error: ParseError, text: [u8]) -> Bool {
+  0 <= error.offset <= text.size and match mark_count(text[..error.offset]) {
+    0 => error.problem == :bad_zone
+    2 | 3 => error.problem == :bad_letter
+    4 | 6 | 8 | 10 | 12 => error.problem == :bad_pair
+    14 => error.problem == :too_many_pairs
+    else => false
+  }
+}
+
 // Reads a reference, in either case. Spaces are optional, and may go around the zone, each letter
 // and each pair.
 pub fn parse(text: Str) -> Reference fails ParseError {
   claim never panics
   claim terminates
   claim every named: Reference { says(text, named) == (succeeds and result == named) }
+  claim if fails error { asks_for_what_is_next(error, text) }
 
   zone_at = skip_spaces(text, 0)
   zone = read_zone(text, zone_at)
@@ -73,9 +85,14 @@ fn read_pairs(text: [u8], from: Size) -> List<Pair> fails ParseError {
     says_from(text, from, named, 4) == (succeeds and result == named.pairs)
   }
 
+  claim if fails error {
+    if mark_count(text[..from]) == 4 { asks_for_what_is_next(error, text) }
+  }
+
   var pairs = List<Pair>(), offset = skip_spaces(text, from)
   while offset < text.size {
     invariant offset <= text.size and pairs.size <= max_precision and starts_a_mark(text, offset)
+    invariant mark_count(text[..offset]) == mark_count(text[..from]) + 2 * pairs.size
     invariant every named: Reference {
       says_from(text, from, named, 4)
         == (pairs.is_prefix_of(named.pairs) and says_from(text, offset, named, 4 + 2 * pairs.size))
@@ -103,6 +120,7 @@ fn skip_spaces(text: [u8], from: Size) -> Size {
   require from <= text.size
 
   claim starts_a_mark(text, result)
+  claim mark_count(text[..result]) == mark_count(text[..from])
   claim every named: Reference, done: Int {
     if may_pause(done) {
       says_from(text, from, named, done) == says_from(text, result, named, done)
@@ -122,6 +140,7 @@ proof fn spaces_say_nothing(text: [u8], from: Int) {
   require 0 <= from <= text.size
   decreases text.size - from
 
+  claim mark_count(text[..text.skip(from, spaces)]) == mark_count(text[..from])
   claim every named: Reference, done: Int {
     if may_pause(done) {
       says_from(text, from, named, done) == says_from(text, text.skip(from, spaces), named, done)

@@ -102,6 +102,30 @@ test "a refusal points at the part that's wrong, however the text is spaced" (
   }
 }
 
+// Returns text that gives a refusal what it asks for.
+table remedy(problem: Problem) -> Str {
+  :bad_zone       => "37"
+  :bad_letter     => "K"
+  :bad_pair       => "16"
+  :too_many_pairs => ""
+}
+
+test "giving a refusal what it asks for always gets past it" (
+  named: Reference,
+  styles: [Style; 8],
+  stray: Char,
+) {
+  parts = respelled(named, styles)
+  for count in 0..=parts.size {
+    for ending in ["", "{stray}", " {stray}", "6", " 66", " 6{stray}"] {
+      text = parts[..count].join("") + ending
+      (problem, offset) = refusal(text) else continue
+      mended = text[..offset] + remedy(problem)
+      if refusal(mended) is some((_, next_offset)) { expect next_offset == mended.size > offset }
+    }
+  }
+}
+
 test "no other separator is read" {
   separator = each("-", ",", ".", "/", "\u{0}", "\u{b}", "\u{c}", "\u{a0}", "\u{2003}")
   expect refusal("07{separator}KD") == (:bad_letter, 2)
