@@ -98,9 +98,9 @@ fn read_pairs(text: [u8], from: Size) -> List<Pair> fails ParseError {
         == (pairs.is_prefix_of(named.pairs) and says_from(text, offset, named, 4 + 2 * pairs.size))
     }
 
+    if pairs.size == max_precision { fail ParseError { problem: :too_many_pairs, offset } }
     (easting, northing) = two_digits(text, offset)
       else fail ParseError { problem: :bad_pair, offset }
-    if pairs.size == max_precision { fail ParseError { problem: :too_many_pairs, offset } }
     pairs.push(Pair { easting, northing })
     offset = skip_spaces(text, offset + 2)
   }
