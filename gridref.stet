@@ -29,6 +29,9 @@ pub type ParseProblem = parsing.Problem
 pub fn encode(place: Position, precision: Precision) -> Reference {
   claim result.zone == zone_of(place)
   claim result.precision() == precision
+  claim placing.point_at(projection.project(place)) is some(point)
+    and result.zone == grid.zone_at(point)
+    and grid.cell_of(result).contains(point)
 
   grid.reference_at(locate(place), precision)
 }
