@@ -43,7 +43,7 @@ test "the corners that are measured here are those of the cell that encoding use
   }
 }
 
-test "a cell's sides are within 30% of its rough width" {
+test "a cell's sides are from 0.72 to 1.26 of its rough width" {
   precision = each(0..=5)
   var shortest = F64.infinity(), longest = 0.0
   for named in cells_all_over(each(Face.all), precision) {
@@ -56,12 +56,12 @@ test "a cell's sides are within 30% of its rough width" {
   }
 
   // The inner limits show that the worst cells were among those measured.
-  expect 0.7 < shortest < 0.75
-  expect 1.2 < longest < 1.3
+  expect 0.72 < shortest < 0.75
+  expect 1.2 < longest < 1.26
 }
 
 // A corner is as far from the centre as a position in the cell can be.
-test "no corner of a cell is as far from its centre as its rough width" {
+test "no corner of a cell is over 0.89 of its rough width from its centre" {
   precision = each(0..=5)
   var farthest = 0.0
   for named in cells_all_over(each(Face.all), precision) {
@@ -71,7 +71,7 @@ test "no corner of a cell is as far from its centre as its rough width" {
     }
   }
 
-  expect 0.85 < farthest < 0.91
+  expect 0.85 < farthest < 0.89
 }
 
 test "cells of one precision have areas within 4% of each other" {
