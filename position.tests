@@ -4,6 +4,11 @@ test "a coordinate that's out of range, or not a number, is refused" {
   expect Position(0.0, sign * each(180.000001, F64.infinity(), F64.nan())) fails :bad_longitude
 }
 
+test "a refusal says which coordinate is wrong, and what its range is" {
+  expect "{PositionError.bad_latitude}" == "a latitude must be from -90 to 90"
+  expect "{PositionError.bad_longitude}" == "a longitude must be from -180 to 180"
+}
+
 test "a place with several longitudes has one direction" (longitude: Longitude) {
   pole = each(90.0, -90.0)
   expect direction_of(Position(pole, longitude)) == direction_of(Position(pole, 0.0))
