@@ -37,7 +37,7 @@ In `14 BF 49 75 80`, `14` is one of 96 zones. `B` and `F` are the column and row
 |-|-|-|-|-|-|-|
 | A cell's rough width, and the most that a position can be from its centre | 100 km | 10 km | 1 km | 100 m | 10 m | 1 m |
 
-Either case is read, and spaces are optional, but a space can't split the zone or a pair. There's no check digit, so a misheard digit, or a pair that's lost from the middle, names another place.
+Either case is read, and spaces are optional, but a space can't split the zone or a pair. There's no check digit, so a misheard digit, or a pair that's lost from the middle, names another place. So do digits that are written eastings first, as other grids have them: `14 BF 4782 9503` is read as `14 BF 47 82 95 03`.
 
 ## The projection
 1. The Earth is taken as a sphere inside a tilted cube. The front face's middle is at 30°N 20°E, where grid north is 10° east of true north. cube.stet lists the faces.
@@ -52,6 +52,7 @@ Easting and northing follow the grid, and not the compass. A cell's sides can be
 - A written reference never has an I or an O, and has as many easting digits as northing digits. Parsing it gives back the same zone, letters and digits.
 - `parse` and `decode` read every spelling of a reference as that reference, and refuse all other text. A spelling is in either case, with any spaces that don't split the zone or a pair. grammar.stet defines it.
 - Any spelling that's cut off is refused if it ends before the second letter or inside a pair. Otherwise it's read with the pairs that got through.
+- A refusal asks for the part that comes after the text before its offset, and never for a sixth pair.
 - `parse` ends without a panic on any text. `decode` ends too, and has no panics but those of `centre`.
 
 **The grid**
@@ -76,4 +77,5 @@ Tests try both facts at the poles, the 180th meridian and all over the Earth, an
 **Only tested:**
 - That the projection is the one described above. Tests compare it with a plain model in spherical trigonometry, and with fixed references. They cover every lettered square, every zone's corners and both sides of zone edges.
 - Distances and areas on the ground, measured on a sphere for 625 cells of each face at each precision, including those at its corners and edges. Sides are from 0.72 to 1.26 of the rough width, and no corner is over 0.89 of it from the centre.
-- Which problem and offset a refusal gives.
+- That a position on a zone edge is in the zone to its grid east or north. It's tested along the edges that cross each face's middle.
+- That a refusal's offset is at the part that's wrong.

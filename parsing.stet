@@ -79,7 +79,8 @@ fn read_letter(text: [u8], offset: Size) -> Letter fails ParseError {
 }
 
 // A pair can't be split by a space. If a digit was lost, or the eastings were written first as in
-// "123 678", pairing up what's there would name some other place.
+// "123 678", pairing up what's there would name some other place. That only catches groups of an
+// odd size, so "1234 5678" is read as four pairs.
 fn read_pairs(text: [u8], from: Size) -> List<Pair> fails ParseError {
   claim every named: Reference {
     says_from(text, from, named, 4) == (succeeds and result == named.pairs)

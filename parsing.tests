@@ -34,6 +34,11 @@ test "digits that aren't in pairs are refused" {
   expect refusal(each("07 KD 1O", "07 KD /1", "07 KD 1:", "07 KD x")) == (:bad_pair, 6)
 }
 
+// NOTES.md asks whether this should be refused.
+test "digits in groups of four are read as pairs, and not as eastings and then northings" {
+  expect "{parse("14 BF 4782 9503")}" == "14 BF 47 82 95 03"
+}
+
 test "a sixth pair is refused" {
   expect refusal("07 KD 11 22 33 44 55") is none
   expect refusal("07 KD 11 22 33 44 55 66") == (:too_many_pairs, 21)
