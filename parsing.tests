@@ -34,7 +34,7 @@ test "digits that aren't in pairs are refused" {
   expect refusal(each("07 KD 1O", "07 KD /1", "07 KD 1:", "07 KD x")) == (:bad_pair, 6)
 }
 
-// NOTES.md asks whether this should be refused.
+// README.md warns of this.
 test "digits in groups of four are read as pairs, and not as eastings and then northings" {
   expect "{parse("14 BF 4782 9503")}" == "14 BF 47 82 95 03"
 }
