@@ -4,7 +4,9 @@
 // an edge.
 
 import ./cube { Face }
-import ./reference { Letter, Pair, Precision, Reference, Zone, letter_count }
+import ./reference {
+  Letter, Pair, Precision, Reference, Zone, alphabet, letter_count, letter_index,
+}
 
 const zones_across = 4
 const zones_per_face = zones_across * zones_across
@@ -85,17 +87,10 @@ fn pair_at(point: GridPoint, precision: Precision) -> Pair {
   Pair { easting: point.easting / size % 10, northing: point.northing / size % 10 }
 }
 
-const alphabet = "ABCDEFGHJKLMNPQRSTUVWXYZ"
-
 fn letter_at(offset: Offset) -> Letter {
   claim letter_index(result) == offset % zone_size / square_size
 
   Char(alphabet[offset % zone_size / square_size])
-}
-
-fn letter_index(letter: Letter) -> Int {
-  skipped = if letter > 'O' { 2 } else if letter > 'I' { 1 } else { 0 }
-  Int(letter) - Int('A') - skipped
 }
 
 // A zone is one of a face's 4 by 4 squares, and no two of those share a number.

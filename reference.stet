@@ -9,6 +9,14 @@ pub type Zone = Int where 1 <= it <= zone_count
 // I and O are left out, since they're mistaken for 1 and 0.
 pub type Letter = Char where 'A' <= it <= 'Z' and it != 'I' and it != 'O'
 
+pub const alphabet = "ABCDEFGHJKLMNPQRSTUVWXYZ"
+
+// Numbers the letters from A as 0 to Z as 23.
+pub fn letter_index(letter: Letter) -> Int {
+  skipped = if letter > 'O' { 2 } else if letter > 'I' { 1 } else { 0 }
+  Int(letter) - Int('A') - skipped
+}
+
 pub type Digit = Int where 0 <= it <= 9
 
 // The number of digit pairs. With none a cell is about 100 km across, and with five about 1 m.
