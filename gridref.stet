@@ -2,6 +2,7 @@
 
 pub module
 
+import ./checked
 import ./grammar { says }
 import ./grid { GridPoint }
 import ./parsing
@@ -85,6 +86,10 @@ pub fn centre(named: Reference) -> Position {
   proof grid.cell_holds_only_its_own_points(named, locate(place))
   place
 }
+
+// Writes a reference for a call, with a check letter after its grid letters and after each pair,
+// as in "14 BFY 49J 75T".
+pub fn checked_text(named: Reference) -> Text { checked.format(named) }
 
 fn locate(place: Position) -> GridPoint {
   placing.point_at(projection.project(place)) else panic("a projected point is on its face")

@@ -64,6 +64,23 @@ pub fn letters() -> List<Char> {
   "ABCDEFGHIJKLMNOPQRSTUVWXYZ".char_list().filter(letter => letter is not 'I' | 'O')
 }
 
+// Adds the check letters to a written reference.
+pub fn checked(written: Str) -> Text {
+  var total = 2 * value(written[0]) + value(written[1])
+  total += 5 * value(written[3]) + 7 * value(written[4])
+  var text = "{written[..5]}{letters()[total % 24]}"
+  for i, pair in written[5..].words().list() {
+    total += 2 * value(pair[0]) + value(pair[1])
+    text.add(" {pair}{letters()[total % 11 + [0, 12, 0, 12, 0][i]]}")
+  }
+
+  text
+}
+
+fn value(mark: u8) -> Int {
+  "0123456789".find(mark) else letters().find(Char(mark)) else panic("it's a digit or a letter")
+}
+
 const earth_radius = 6_371_000.0
 
 pub fn metres_between(from: Position, to: Position) -> F64 {

@@ -67,7 +67,7 @@ pub fn format(reference: Reference) -> Text {
   text
 }
 
-fn digit_byte(digit: Digit) -> u8 { '0' + u8(digit) }
+pub fn digit_byte(digit: Digit) -> u8 { '0' + u8(digit) }
 
 // The written form, byte by byte. In ASCII, 48 is the digit 0.
 pub spec fn spells(text: [u8], reference: Reference) -> Bool {

@@ -1,0 +1,32 @@
+// Writes a reference with check letters, as in "14 BFY 49J 75T".
+
+import ./reference {
+  Letter, Precision, Reference, alphabet, digit_byte, letter_count, letter_index,
+}
+
+pub fn format(named: Reference) -> Text {
+  var text = "{named.shortened(0)}"
+  text.push(u8(Int(check_letter(named, 0))))
+  for i, pair in named.pairs {
+    text.push(' ')
+    text.push(digit_byte(pair.easting))
+    text.push(digit_byte(pair.northing))
+    text.push(u8(Int(check_letter(named, i + 1))))
+  }
+
+  text
+}
+
+// Returns the check letter that follows this many pairs. Other apps must get the same letters.
+pub fn check_letter(named: Reference, pair_count: Precision) -> Letter {
+  require pair_count <= named.pairs.size
+
+  var total = 2 * (named.zone / 10) + named.zone % 10
+  total += 5 * letter_index(named.easting_letter) + 7 * letter_index(named.northing_letter)
+  if pair_count == 0 { return Char(alphabet[total % letter_count]) }
+
+  for pair in named.pairs[..pair_count] { total += 2 * pair.easting + pair.northing }
+
+  // Groups take turns at the two halves of the alphabet, so one that's lost or repeated shows.
+  Char(alphabet[total % 11 + if pair_count % 2 == 0 { 12 } else { 0 }])
+}
