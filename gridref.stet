@@ -5,6 +5,7 @@ pub module
 import ./checked
 import ./grammar { says }
 import ./grid { GridPoint }
+import ./hearing
 import ./parsing
 import ./placing { has_sound_trigonometry, is_middle }
 import ./position
@@ -25,6 +26,11 @@ pub type Precision = reference.Precision
 
 pub type ParseError = parsing.ParseError
 pub type ParseProblem = parsing.Problem
+
+pub type Reading = hearing.Reading
+pub type Ending = hearing.Ending
+pub type CheckedError = hearing.CheckedError
+pub type CheckedProblem = hearing.Problem
 
 // Returns the reference of the cell that contains `place`, with `precision` pairs of digits.
 pub fn encode(place: Position, precision: Precision) -> Reference {
@@ -90,6 +96,10 @@ pub fn centre(named: Reference) -> Position {
 // Writes a reference for a call, with a check letter after its grid letters and after each pair,
 // as in "14 BFY 49J 75T".
 pub fn checked_text(named: Reference) -> Text { checked.format(named) }
+
+// Reads a checked reference, in either case and with spaces anywhere. It keeps the pairs before the
+// first group that isn't whole and right, and its ending says where to ask again.
+pub fn parse_checked(text: Str) -> Reading fails CheckedError { hearing.parse(text) }
 
 fn locate(place: Position) -> GridPoint {
   placing.point_at(projection.project(place)) else panic("a projected point is on its face")

@@ -77,6 +77,44 @@ pub fn checked(written: Str) -> Text {
   text
 }
 
+// Describes how checked text should be read, as "REFERENCE, ENDING at OFFSET" or "PROBLEM at
+// OFFSET".
+pub fn read_checked(text: Str) -> Text {
+  var marks = "", offsets = List<Int>()
+  for offset, byte in text.bytes {
+    if " \t\r\n".has(byte) { continue }
+    marks.push(if byte < 128 { byte.upper_ascii() } else { '?' })
+    offsets.push(offset)
+  }
+
+  // What's missing is at the end.
+  marks_end = marks.size
+  marks.add("?????")
+  offsets.grow_by(5, text.size)
+
+  if not (marks[..2].parse_digits(10) is some(zone) and 1 <= zone <= 96) {
+    return "bad_zone at {offsets[0]}"
+  }
+
+  for (i, problem) in [(2, "bad_letter"), (3, "bad_letter"), (4, "bad_check_letter")] {
+    if not letters().has(Char(marks[i])) { return "{problem} at {offsets[i]}" }
+  }
+
+  var written = "{marks[..2]} {marks[2..4]}", used = 5
+  if not marks.starts_with(checked(written).replace(" ", "")) { return "mismatch at {offsets[0]}" }
+  while used < 20 and marks[used..used + 2].parse_digits(10) is not none {
+    longer = "{written} {marks[used..used + 2]}"
+    if not marks.starts_with(checked(longer).replace(" ", "")) { break }
+    written = longer
+    used += 3
+  }
+
+  left = marks[used..marks_end]
+  if left.is_empty() { return "{written}, clean" }
+  is_cut_off = used < 20 and left.size <= 2 and left.parse_digits(10) is not none
+  "{written}, {if is_cut_off { "cut_off" } else { "doubtful" }} at {offsets[used]}"
+}
+
 fn value(mark: u8) -> Int {
   "0123456789".find(mark) else letters().find(Char(mark)) else panic("it's a digit or a letter")
 }

@@ -50,7 +50,7 @@ pub fn parse(text: Str) -> Reference fails ParseError {
 }
 
 // A zone needs both digits, since "7" may be what was heard of "37".
-fn read_zone(text: [u8], offset: Size) -> Zone fails ParseError {
+pub fn read_zone(text: [u8], offset: Size) -> Zone fails ParseError {
   claim every named: Reference {
     if starts_a_mark(text, offset) {
       says_from(text, offset, named, 0)
@@ -62,7 +62,7 @@ fn read_zone(text: [u8], offset: Size) -> Zone fails ParseError {
   Zone.of(10 * tens + units) else fail ParseError { problem: :bad_zone, offset }
 }
 
-fn read_letter(text: [u8], offset: Size) -> Letter fails ParseError {
+pub fn read_letter(text: [u8], offset: Size) -> Letter fails ParseError {
   claim every named: Reference {
     if starts_a_mark(text, offset) {
       says_from(text, offset, named, 2)
@@ -109,13 +109,13 @@ fn read_pairs(text: [u8], from: Size) -> List<Pair> fails ParseError {
   pairs
 }
 
-fn two_digits(text: [u8], offset: Size) -> (Digit, Digit)? {
+pub fn two_digits(text: [u8], offset: Size) -> (Digit, Digit)? {
   (try digit_at(text, offset), try digit_at(text, offset + 1))
 }
 
 fn digit_at(text: [u8], offset: Int) -> Digit? { Digit.of(Int(try text.get(offset)) - Int('0')) }
 
-const spaces = ascii_set(" \t\r\n")
+pub const spaces = ascii_set(" \t\r\n")
 
 fn skip_spaces(text: [u8], from: Size) -> Size {
   require from <= text.size

@@ -1,0 +1,122 @@
+import ./gridref { checked_text, parse_checked }
+import ./model
+
+fn read(text: Str) -> Text {
+  reading = parse_checked(text) catch error { return "{error.problem} at {error.offset}" }
+  match reading.ending {
+    :clean => "{reading.reference}, clean"
+    :cut_off(offset) => "{reading.reference}, cut_off at {offset}"
+    :doubtful(offset) => "{reading.reference}, doubtful at {offset}"
+  }
+}
+
+test "what's written is read back, clean" (named: Reference) {
+  expect parse_checked(checked_text(named)) == Reading { reference: named, ending: :clean }
+}
+
+test "case and spacing don't matter" {
+  text = each("14bfy49j75t", "1 4 B F Y 4 9 J 7 5 T ", "\r\n1\t4 bFy\n4\r9j  75T\r\n")
+  expect read(text) == "14 BF 49 75, clean"
+  expect read("14 BFY") == "14 BF, clean"
+}
+
+test "one or two digits of a group are a call that was cut off" {
+  expect read(each("14 BFY 49J 7", "14 BFY 49J 75 ", "14 BFY 49J 7 5")) == "14 BF 49, cut_off at 11"
+  expect read("14 BFY 4") == "14 BF, cut_off at 7"
+  expect read("14 BFY 49J 75T 80L 23U 74") == "14 BF 49 75 80 23, cut_off at 23"
+}
+
+test "a group that isn't whole and right is dropped, with all that follow it" {
+  text = each(
+    "14 BFY 49J 79T 80L 23U 74C",  // a wrong digit
+    "14 BFY 49J 57T 80L",          // swapped digits
+    "14 BFY 49J 80L 23U 74C",      // a lost group
+    "14 BFY 49J 49J 75T",          // a repeated group
+    "14 BFY 49J 75 80L",           // a lost check letter
+    "14 BFY 49J 758",
+    "14 BFY 49J 7T",
+    "14 BFY 49J T",
+  )
+
+  expect read(text) == "14 BF 49, doubtful at 11"
+}
+
+test "anything after the fifth group is doubtful" {
+  // 00P would be right for a sixth group.
+  extra = each("1", "12", "00P", ".")
+  expect read("14 BFY 49J 75T 80L 23U 74C {extra}") == "14 BF 49 75 80 23 74, doubtful at 27"
+}
+
+test "no other separator is read" {
+  stray = each(".", "-", ",", "/", ":", "\u{0}", "\u{b}", "\u{c}", "\u{a0}", "\u{2003}")
+  expect read("14 BFY 49J{stray}") == "14 BF 49, doubtful at 10"
+  expect read("14 BFY 49J{stray}75T") == "14 BF 49, doubtful at 10"
+  expect read("14{stray}BFY") == "bad_letter at 2"
+}
+
+test "a first check letter that doesn't match is refused at the zone" {
+  expect read(each("14 BSY 49J", "41 BFY 49J", "14 BFZ 49J")) == "mismatch at 0"
+  expect read(" \t1 4 BSY 49J") == "mismatch at 2"
+}
+
+test "a zone is two digits, from 01 to 96" {
+  expect read(each("97 BFY", "00 BFY", "", "1", "1 BFY", "BFY")) == "bad_zone at 0"
+  expect read(each("  97 BFY", "  1 ", "  ")) == "bad_zone at 2"
+}
+
+test "all three letters are needed, and none is I or O" {
+  expect read("14 BOY") == "bad_letter at 4"
+  expect read("14 BF") == "bad_check_letter at 5"
+  expect read("14 BF 49 75") == "bad_check_letter at 6"
+
+  letter = each("I", "O", "i", "o", "1", "@", "[", "é", "")
+  expect read("14 {letter}") == "bad_letter at 3"
+  expect read("14 B {letter}") == "bad_letter at 5"
+  expect read("14 BF  {letter}") == "bad_check_letter at 7"
+}
+
+test "plain text is refused, for want of a check letter" (named: Reference) {
+  expect parse_checked("{named}") fails CheckedError { problem: :bad_check_letter, .. }
+}
+
+fn message(text: Str) -> Text {
+  _ = parse_checked(text) catch error { return "{error}" }
+  ""
+}
+
+test message {
+  " 97 BFY" => "at offset 1, expected a zone from 01 to 96"
+  "14 BOY"  => "at offset 4, expected a grid letter, which is never I or O"
+  "14 BF"   => "at offset 5, expected a check letter, which is never I or O"
+  "14 BSY"  => "at offset 0, expected a zone and grid letters that match their check letter"
+}
+
+type Change = space | tab | line_end | lower | digit(reference.Digit) | other(Char) | drop | cut
+
+test "reading agrees with the plain model, however the text is spaced or damaged" (
+  named: Reference,
+  changes: List<(u8, Change)>,
+) {
+  var parts = checked_text(named).char_list().map(mark => "{mark}")
+  for (place, change) in changes {
+    at = Int(place) % parts.size
+    match change {
+      :space => parts[at].add(" ")
+      :tab => parts[at].insert(0, "\t")
+      :line_end => parts[at].add("\r\n")
+      :lower => parts[at] = parts[at].lower_ascii()
+      :digit(digit) => parts[at] = "{digit}"
+      :other(mark) => parts[at].add("{mark}")
+      :drop => parts[at].clear()
+      :cut => parts.truncate(at + 1)
+    }
+
+    text = parts.join("")
+    expect read(text) == model.read_checked(text)
+  }
+}
+
+test "offsets are right after a million spaces, and a long tail is dropped" {
+  gap = " ".repeat(1_000_000)
+  expect read("{gap}14 BFY{gap}49J {"7".repeat(1_000_000)}") == "14 BF 49, doubtful at 2000010"
+}
