@@ -11,6 +11,7 @@ import ./placing { has_sound_trigonometry, is_middle }
 import ./position
 import ./projection
 import ./reference
+import ./words
 
 pub type Position = position.Position
 pub type Latitude = position.Latitude
@@ -100,6 +101,12 @@ pub fn checked_text(named: Reference) -> Text { checked.format(named) }
 // Reads a checked reference, in either case and with spaces anywhere. It keeps the pairs before the
 // first group that isn't whole and right, and its ending says where to ask again.
 pub fn parse_checked(text: Str) -> Reading fails CheckedError { hearing.parse(text) }
+
+// Writes a reference for a caller to read out, as in "zero seven, X-ray Juliett, zero niner".
+pub fn plain_words(named: Reference) -> Text { words.say(named.text()) }
+
+// The same for its checked form, as in "zero seven, X-ray Juliett Alfa, zero niner Bravo".
+pub fn checked_words(named: Reference) -> Text { words.say(checked_text(named)) }
 
 fn locate(place: Position) -> GridPoint {
   placing.point_at(projection.project(place)) else panic("a projected point is on its face")
