@@ -11,5 +11,16 @@ test "the app places what it can, and asks again for the rest" {
     "14 BF 49              within 10000 m of 56.792106, -5.045760",
     "14 BF 49 7            ask again: at offset 9, expected a pair of digits",
     "14 BO 49              ask again: at offset 4, expected a grid letter, which is never I or O",
+    "",
+    "On the radio, the walker says: one four, Bravo Foxtrot Yankee, four niner Juliett, "
+      + "seven five Tango, eight zero Lima.",
+    "14 BSY 49J 75T 80L    ask again: at offset 0, "
+      + "expected a zone and grid letters that match their check letter",
+    "14 BFY 94J 75T 80L    within 100000 m of 56.395205, -4.911403; "
+      + "doubtful, ask again from the start",
+    "14 BFY 49J 79T 80L    within 10000 m of 56.792106, -5.045760; "
+      + "doubtful, ask again from group 2",
+    "14 BFY 49J 75T 8      within 1000 m of 56.800528, -5.009030; cut off, ask again from group 3",
+    "14 BFY 49J 75T 80L    within 100 m of 56.797023, -5.003187",
   ]
 }
