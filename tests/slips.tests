@@ -75,3 +75,119 @@ test "a group that's lost along with the first check letter doesn't move the nex
   reading = parse_checked("01 AAB 12T")
   expect reading.reference == parse("01 AA") and reading.ending == :doubtful(7)
 }
+
+// The tests below count the worse mistakes that get through, for the table in README.md.
+
+// `unnoticed` counts the wrong places that are read as clean, and `doubted` the rest.
+data Tally { tried: Int = 0, unnoticed: Int = 0, doubted: Int = 0, most_pairs_doubted: Int = 0 }
+
+fn Tally.hear(edit self, heard: Str, named: Reference) {
+  @tried += 1
+  found = wrong_place(heard, named) else return
+  if parse_checked(heard).ending == :clean {
+    @unnoticed += 1
+  } else {
+    @doubted += 1
+    @most_pairs_doubted = max(@most_pairs_doubted, found.precision())
+  }
+}
+
+// Tries each of `choices` between `before` and `after`, misheard as each that differs in both of
+// its characters.
+fn two_wrong(before: Str, choices: [Text], after: Str) -> Tally {
+  var tally = Tally {}
+  for right in choices {
+    named = parse("{before}{right}{after}")
+    said = marks_of(named)
+    at = if before.size < 4 { before.size } else { before.size + 1 }
+    for wrong in choices {
+      if wrong[0] == right[0] or wrong[1] == right[1] { continue }
+      tally.hear(replaced(said, at, 2, wrong), named)
+    }
+  }
+
+  tally
+}
+
+fn numbers(from: Int, to: Int) -> List<Text> {
+  List.filled_by(to - from + 1, i => (from + i).zero_pad(2))
+}
+
+fn squares() -> List<Text> {
+  letters.char_list().flat_map(east => letters.char_list().map(north => "{east}{north}"))
+}
+
+test "two wrong digits in one pair go unnoticed 1 time in 10" {
+  expect two_wrong("14BF", numbers(0, 99), "75") == Tally { tried: 8_100, unnoticed: 810 }
+}
+
+test "two wrong digits in the zone get through 1 time in 23, nearly always unnoticed" {
+  expect two_wrong("", numbers(1, 96), "BF49") == Tally { tried: 7_458, unnoticed: 318, doubted: 2 }
+}
+
+test "two wrong grid letters get through 1 time in 23, and go unnoticed 1 time in 308" {
+  expect two_wrong("14", squares(), "49")
+    == Tally { tried: 304_704, unnoticed: 988, doubted: 12_260 }
+}
+
+// Tries a mistake in every lettered square, leaving out those where it changes nothing.
+fn in_every_square(pairs: Str, mistake: fn(Str) -> Text) -> Tally {
+  var tally = Tally {}
+  for zone in numbers(1, 96) {
+    for square in squares() {
+      named = parse("{zone}{square}{pairs}")
+      said = marks_of(named)
+      heard = mistake(said)
+      if heard != said { tally.hear(heard, named) }
+    }
+  }
+
+  tally
+}
+
+test "swapped grid letters get through 1 time in 23, unnoticed only if there are no pairs" {
+  expect in_every_square("49", said => swapped(said, 2)) == Tally { tried: 52_992, doubted: 2_304 }
+  expect in_every_square("", said => swapped(said, 2)) == Tally { tried: 52_992, unnoticed: 2_304 }
+}
+
+test "a check letter that's swapped with the grid letter before it gets through 3 times in 10" {
+  expect in_every_square("49", said => swapped(said, 3)) == Tally { tried: 52_992, doubted: 16_128 }
+}
+
+test "a first grid letter that's said twice gets through 1 time in 25" {
+  expect in_every_square("49", said => replaced(said, 2, 0, said[2..3]))
+    == Tally { tried: 55_296, doubted: 2_208 }
+}
+
+test "a wrong digit and a wrong check letter in one group get through 1 time in 23" {
+  named = parse("14 BF 49 75")
+  said = marks_of(named)
+  var tally = Tally {}
+  for pair in numbers(0, 99).filter(pair => (pair[0] == '4') != (pair[1] == '9')) {
+    for check in letters.replace("J", "").chars {
+      tally.hear(replaced(said, 5, 3, "{pair}{check}"), named)
+    }
+  }
+
+  expect tally == Tally { tried: 18 * 23, doubted: 18, most_pairs_doubted: 1 }
+}
+
+test "two groups that are lost together go unnoticed 1 time in 11" {
+  var tally = Tally {}
+  for first in numbers(0, 99) {
+    for second in numbers(0, 99) {
+      named = parse("14 BF {first} {second} 80")
+      tally.hear(replaced(marks_of(named), 5, 6, ""), named)
+    }
+  }
+
+  // Another 9 pass, but give the right place, since their first pair is 80 too.
+  expect tally == Tally { tried: 10_000, unnoticed: 900 }
+}
+
+test "checked text that has lost a letter can pass for a plain reference to another place" {
+  named = parse("14 BF")
+  heard = replaced(marks_of(named), 3, 1, "")
+  expect parse_checked(heard) fails gridref.CheckedError { problem: :bad_check_letter, .. }
+  expect "{parse(heard)}" == "14 BY"
+}
