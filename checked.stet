@@ -1,10 +1,13 @@
 // Writes a reference with check letters, as in "14 BFY 49J 75T".
 
+import ./checked_grammar { check_after, spells_checked }
 import ./reference {
   Letter, Precision, Reference, alphabet, digit_byte, letter_count, letter_index,
 }
 
 pub fn format(named: Reference) -> Text {
+  claim spells_checked(result, named)
+
   var text = "{named.shortened(0)}"
   text.push(u8(Int(check_letter(named, 0))))
   for i, pair in named.pairs {
@@ -20,6 +23,8 @@ pub fn format(named: Reference) -> Text {
 // Returns the check letter that follows this many pairs. Other apps must get the same letters.
 pub fn check_letter(named: Reference, pair_count: Precision) -> Letter {
   require pair_count <= named.pairs.size
+
+  claim Int(result) == check_after(named, pair_count)
 
   var total = 2 * (named.zone / 10) + named.zone % 10
   total += 5 * letter_index(named.easting_letter) + 7 * letter_index(named.northing_letter)

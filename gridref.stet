@@ -3,6 +3,7 @@
 pub module
 
 import ./checked
+import ./checked_grammar { spells_checked }
 import ./grammar { says }
 import ./grid { GridPoint }
 import ./hearing
@@ -96,7 +97,12 @@ pub fn centre(named: Reference) -> Position {
 
 // Writes a reference for a call, with a check letter after its grid letters and after each pair,
 // as in "14 BFY 49J 75T".
-pub fn checked_text(named: Reference) -> Text { checked.format(named) }
+pub fn checked_text(named: Reference) -> Text {
+  claim never panics
+  claim spells_checked(result, named)
+
+  checked.format(named)
+}
 
 // Reads a checked reference, in either case and with spaces anywhere. It keeps the pairs before the
 // first group that isn't whole and right, and its ending says where to ask again.
