@@ -51,3 +51,82 @@ pub spec fn spells_checked(text: [u8], named: Reference) -> Bool {
         and text[9 + 4 * i] == check_after(named, i + 1)
     }
 }
+
+// The marks start with those of the reference's checked form, in either case.
+pub spec fn begins_with(marks: [u8], named: Reference) -> Bool {
+  marks.size >= 5 + 3 * named.pairs.size
+    and has_square(marks, named)
+    and capital(marks[4]) == check_after(named, 0)
+    and every i in 0..named.pairs.size { has_group(marks, named, i) }
+}
+
+pub spec fn has_square(marks: [u8], named: Reference) -> Bool {
+  marks.size >= 4
+    and marks[0] == 48 + named.zone / 10
+    and marks[1] == 48 + named.zone % 10
+    and capital(marks[2]) == Int(named.easting_letter)
+    and capital(marks[3]) == Int(named.northing_letter)
+}
+
+pub spec fn has_group(marks: [u8], named: Reference, i: Int) -> Bool {
+  0 <= i < named.pairs.size
+    and marks.size >= 8 + 3 * i
+    and marks[5 + 3 * i] == 48 + named.pairs[i].easting
+    and marks[6 + 3 * i] == 48 + named.pairs[i].northing
+    and capital(marks[7 + 3 * i]) == check_after(named, i + 1)
+}
+
+// A small letter is 32 after its capital.
+pub spec fn capital(byte: u8) -> Int {
+  if 97 <= byte <= 122 { byte - 32 } else { byte }
+}
+
+// It's the same reference, whole or shortened.
+pub spec fn is_start_of(short: Reference, long: Reference) -> Bool {
+  short.zone == long.zone
+    and short.easting_letter == long.easting_letter
+    and short.northing_letter == long.northing_letter
+    and short.pairs.is_prefix_of(long.pairs)
+}
+
+// The offset is that of this mark, counting from 0, or the text's end if there's no such mark.
+pub spec fn points_at(offset: Int, text: [u8], mark: Int) -> Bool {
+  if mark >= marks_of(text).size { return offset == text.size }
+  0 <= offset < text.size and not is_space(text[offset]) and marks_of(text[..offset]).size == mark
+}
+
+pub spec fn is_digit_at(marks: [u8], at: Int) -> Bool {
+  0 <= at < marks.size and 48 <= marks[at] <= 57
+}
+
+pub spec fn is_letter_at(marks: [u8], at: Int) -> Bool {
+  0 <= at < marks.size and 65 <= capital(marks[at]) <= 90 and capital(marks[at]) is not 73 | 79
+}
+
+pub spec fn has_zone(marks: [u8]) -> Bool {
+  is_digit_at(marks, 0)
+    and is_digit_at(marks, 1)
+    and 1 <= 10 * (marks[0] - 48) + marks[1] - 48 <= 96
+}
+
+pub proof fn later_pairs_change_no_check(short: Reference, long: Reference) {
+  require is_start_of(short, long)
+
+  claim every count in 0..=short.pairs.size {
+    check_after(short, count) == check_after(long, count)
+  }
+}
+
+pub proof fn shortening_keeps_the_beginning(marks: [u8], short: Reference, long: Reference) {
+  require is_start_of(short, long), begins_with(marks, long)
+
+  claim begins_with(marks, short)
+
+  later_pairs_change_no_check(short, long)
+}
+
+pub proof fn the_marks_fix_the_reference(marks: [u8], short: Reference, long: Reference) {
+  require begins_with(marks, short), begins_with(marks, long), short.pairs.size <= long.pairs.size
+
+  claim is_start_of(short, long)
+}

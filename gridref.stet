@@ -3,7 +3,7 @@
 pub module
 
 import ./checked
-import ./checked_grammar { spells_checked }
+import ./checked_grammar { begins_with, is_start_of, marks_of, spells_checked }
 import ./grammar { says }
 import ./grid { GridPoint }
 import ./hearing
@@ -106,7 +106,21 @@ pub fn checked_text(named: Reference) -> Text {
 
 // Reads a checked reference, in either case and with spaces anywhere. It keeps the pairs before the
 // first group that isn't whole and right, and its ending says where to ask again.
-pub fn parse_checked(text: Str) -> Reading fails CheckedError { hearing.parse(text) }
+pub fn parse_checked(text: Str) -> Reading fails CheckedError {
+  claim never panics
+  claim terminates
+
+  // It gives the longest reference whose checked form the text begins with, or else fails.
+  claim if succeeds { begins_with(marks_of(text), result.reference) }
+  claim every said: Reference {
+    if begins_with(marks_of(text), said) { succeeds and is_start_of(said, result.reference) }
+  }
+
+  claim if succeeds { hearing.tells_what_is_left(result, text) }
+  claim if fails error { hearing.names_the_first_fault(error, text) }
+
+  hearing.parse(text)
+}
 
 // Writes a reference for a caller to read out, as in "zero seven, X-ray Juliett, zero niner".
 pub fn plain_words(named: Reference) -> Text { words.say(named.text()) }

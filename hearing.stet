@@ -3,6 +3,9 @@
 // Spaces mean nothing here, so the reader works on the other bytes, which are called marks.
 
 import ./checked { check_letter }
+import ./checked_grammar {
+  begins_with, has_zone, is_digit_at, is_letter_at, is_start_of, marks_of, points_at,
+}
 import ./parsing { read_letter, read_zone, spaces, two_digits }
 import ./reference { Pair, Reference, max_precision, zone_count }
 
@@ -32,8 +35,56 @@ pub CheckedError is Shown {
   }
 }
 
+// The ending says what's left after the reference's marks, and where that starts.
+pub spec fn tells_what_is_left(reading: Reading, text: [u8]) -> Bool {
+  marks = marks_of(text)
+  used = 5 + 3 * reading.reference.pairs.size
+  is_cut_off = reading.reference.pairs.size < 5
+    and is_digit_at(marks, used)
+    and (marks.size == used + 1 or (marks.size == used + 2 and is_digit_at(marks, used + 1)))
+
+  match reading.ending {
+    :clean => marks.size == used
+    :cut_off(offset) => is_cut_off and points_at(offset, text, used)
+    :doubtful(offset) => marks.size > used and not is_cut_off and points_at(offset, text, used)
+  }
+}
+
+// A refusal is for the first part that's missing or invalid. If there's none, it's a mismatch.
+pub spec fn names_the_first_fault(error: CheckedError, text: [u8]) -> Bool {
+  marks = marks_of(text)
+  if not has_zone(marks) {
+    return error.problem == :bad_zone and points_at(error.offset, text, 0)
+  }
+
+  if not is_letter_at(marks, 2) {
+    return error.problem == :bad_letter and points_at(error.offset, text, 2)
+  }
+
+  if not is_letter_at(marks, 3) {
+    return error.problem == :bad_letter and points_at(error.offset, text, 3)
+  }
+
+  if not is_letter_at(marks, 4) {
+    return error.problem == :bad_check_letter and points_at(error.offset, text, 4)
+  }
+
+  error.problem == :mismatch and points_at(error.offset, text, 0)
+}
+
 pub fn parse(text: Str) -> Reading fails CheckedError {
+  claim never panics
+  claim terminates
+  claim if succeeds { begins_with(marks_of(text), result.reference) }
+  claim every said: Reference {
+    if begins_with(marks_of(text), said) { succeeds and is_start_of(said, result.reference) }
+  }
+
+  claim if succeeds { tells_what_is_left(result, text) }
+  claim if fails error { names_the_first_fault(error, text) }
+
   marks = text.bytes.filter(byte => not spaces.has(byte))
+  prove marks == marks_of(text)
   zone = read_zone(marks, 0) catch _ { fail refusal(:bad_zone, text, 0) }
   easting_letter = read_letter(marks, 2) catch _ { fail refusal(:bad_letter, text, 2) }
   northing_letter = read_letter(marks, 3) catch _ { fail refusal(:bad_letter, text, 3) }
@@ -41,7 +92,18 @@ pub fn parse(text: Str) -> Reading fails CheckedError {
   var named = Reference { zone, easting_letter, northing_letter, pairs: [] }
   if check != check_letter(named, 0) { fail refusal(:mismatch, text, 0) }
 
-  while named.precision() < max_precision { named = with_next_group(named, marks) else break }
+  while named.precision() < max_precision {
+    invariant begins_with(marks, named)
+    decreases max_precision - named.precision()
+
+    named = with_next_group(named, marks) else break
+  }
+
+  prove every said: Reference {
+    if begins_with(marks, said) { is_start_of(said, named) }
+  } by {
+    checked_grammar.the_marks_fix_the_reference(marks, said, named)
+  }
 
   used = marks_in(named)
   ending: Ending = if used == marks.size {
@@ -58,11 +120,32 @@ pub fn parse(text: Str) -> Reading fails CheckedError {
 // Returns none unless the group that follows `named` in the marks is whole and right.
 fn with_next_group(named: Reference, marks: [u8]) -> Reference? {
   require named.precision() < max_precision
+  proved require begins_with(marks, named)
+
+  claim if result is some(longer) {
+    begins_with(marks, longer) and longer.pairs.size == named.pairs.size + 1
+  }
+
+  claim every said: Reference {
+    if result is none and begins_with(marks, said) { said.pairs.size <= named.pairs.size }
+  }
 
   at = marks_in(named)
   (easting, northing) = try two_digits(marks, at)
   check = read_letter(marks, at + 2) catch _ { return none }
-  longer = Reference { ..named, pairs: named.pairs + [Pair { easting, northing }] }
+  longer = Reference { ..named, pairs: copy named.pairs + [Pair { easting, northing }] }
+  proof checked_grammar.later_pairs_change_no_check(named, longer)
+  prove every said: Reference {
+    if begins_with(marks, said) and said.pairs.size > named.pairs.size {
+      is_start_of(longer, said)
+        and checked_grammar.check_after(longer, longer.pairs.size)
+          == checked_grammar.check_after(said, longer.pairs.size)
+    }
+  } by {
+    checked_grammar.the_marks_fix_the_reference(marks, named, said)
+    checked_grammar.later_pairs_change_no_check(longer, said)
+  }
+
   if check == check_letter(longer, longer.precision()) { longer } else { none }
 }
 
@@ -76,8 +159,12 @@ fn refusal(problem: Problem, text: [u8], mark: Size) -> CheckedError {
 
 // Counts marks from 0. A mark that's missing is at the end of the text.
 fn offset_of_mark(text: [u8], mark: Size) -> Size {
+  claim points_at(result, text, mark)
+
   var seen = 0
   for offset, byte in text {
+    invariant seen == marks_of(text[..offset]).size and seen <= mark
+
     if spaces.has(byte) { continue }
     if seen == mark { return offset }
     seen += 1
