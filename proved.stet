@@ -1,5 +1,6 @@
 // Laws about the calls that the package's users make. Users can't import this file.
 
+import ./checked_grammar
 import ./grammar { mark_count, says }
 import ./grid
 import ./gridref { Position, Precision, Reference }
@@ -56,6 +57,19 @@ pub proof fn a_cut_off_written_form_is_never_misread(named: Reference, heard: St
 
 pub proof fn i_and_o_are_never_written(named: Reference) {
   claim not named.text().has('I') and not named.text().has('O')
+}
+
+pub proof fn what_is_written_checked_reads_back_clean(named: Reference) {
+  claim gridref.parse_checked(gridref.checked_text(named)).reference == named
+  claim gridref.parse_checked(gridref.checked_text(named)).ending == :clean
+
+  checked_grammar.the_written_marks(gridref.checked_text(named), named)
+}
+
+pub proof fn no_text_is_both_plain_and_checked(text: Str) {
+  claim gridref.parse(text) fails or gridref.parse_checked(text) fails
+
+  if gridref.parse(text) returns named { checked_grammar.plain_marks(text, 0, named, 0) }
 }
 
 // That `sin` and `cos` give every position a usable direction is only tested.
