@@ -1,12 +1,13 @@
 // Laws about the calls that the package's users make. Users can't import this file.
 
-import ./checked_grammar
+import ./checked_grammar { marks_of }
 import ./grammar { mark_count, says }
 import ./grid
 import ./gridref { Position, Precision, Reference }
 import ./placing { has_sound_trigonometry }
 import ./position { direction_of }
 import ./reference { spells }
+import ./slips { Slip, can_happen, is_heard_of, slipped }
 
 pub proof fn what_is_written_reads_back(named: Reference) {
   claim gridref.parse(named.text()) == named
@@ -70,6 +71,24 @@ pub proof fn no_text_is_both_plain_and_checked(text: Str) {
   claim gridref.parse(text) fails or gridref.parse_checked(text) fails
 
   if gridref.parse(text) returns named { checked_grammar.plain_marks(text, 0, named, 0) }
+}
+
+// A caller reads out a checked reference. It's taken down with one slip, in any case and spacing,
+// and the line may drop anywhere. If that's read at all, it's as the caller's own reference, whole
+// or shortened.
+pub proof fn a_slip_is_never_misread(named: Reference, slip: Slip, heard: Str) {
+  spec said = marks_of(gridref.checked_text(named))
+
+  require can_happen(slip, said), is_heard_of(marks_of(heard), slipped(said, slip))
+
+  claim if gridref.parse_checked(heard) returns reading {
+    reading.reference == named.shortened(reading.reference.precision())
+  }
+
+  checked_grammar.the_written_marks(gridref.checked_text(named), named)
+  if gridref.parse_checked(heard) returns reading {
+    slips.a_slip_only_shortens(said, named, slip, marks_of(heard), reading.reference)
+  }
 }
 
 // That `sin` and `cos` give every position a usable direction is only tested.

@@ -1,0 +1,150 @@
+// What a slip on the radio is, for claims to use, and why the check letters catch each kind.
+
+import ./checked_grammar {
+  begins_with, capital, check_after, is_start_of, is_letter_at, is_digit_at,
+}
+import ./reference { Reference }
+
+// Each case starts with the number of marks before the slip.
+pub spec type Slip = wrong(Int, [u8]) | swapped(Int) | lost(Int, Int) | repeated(Int)
+
+pub spec fn can_happen(slip: Slip, said: [u8]) -> Bool {
+  match slip {
+    // A character is one byte, or several that aren't ASCII.
+    :wrong(at, bytes) =>
+      0 <= at < said.size and (bytes.size == 1 or (bytes.size > 1 and bytes[0] >= 128))
+    :swapped(at) => at == 0 or starts_a_group(at, said)
+    // Losing none leaves the call as it was said.
+    :lost(at, count) => 0 <= count <= 5 and 0 <= at <= said.size - count
+    :repeated(at) => starts_a_group(at, said)
+  }
+}
+
+spec fn starts_a_group(at: Int, said: [u8]) -> Bool { 5 <= at <= said.size - 3 and at % 3 == 2 }
+
+pub spec fn slipped(said: [u8], slip: Slip) -> [u8] {
+  match slip {
+    :wrong(at, bytes) => said[..at] + bytes + said[at + 1..]
+    :swapped(at) => said[..at] + [said[at + 1], said[at]] + said[at + 2..]
+    :lost(at, count) => said[..at] + said[at + count..]
+    :repeated(at) => said[..at + 3] + said[at..]
+  }
+}
+
+// The marks that were heard are these, in either case, and may be cut off anywhere.
+pub spec fn is_heard_of(heard: [u8], marks: [u8]) -> Bool {
+  heard.size <= marks.size and every i, mark in heard { capital(mark) == capital(marks[i]) }
+}
+
+spec fn is_call_of(said: [u8], named: Reference) -> Bool {
+  begins_with(said, named) and said.size == 5 + 3 * named.pairs.size
+}
+
+spec fn is_same_square(a: Reference, b: Reference) -> Bool {
+  a.zone == b.zone
+    and a.easting_letter == b.easting_letter
+    and a.northing_letter == b.northing_letter
+}
+
+pub proof fn a_slip_only_shortens(
+  said: [u8],
+  named: Reference,
+  slip: Slip,
+  heard: [u8],
+  found: Reference,
+) {
+  require is_call_of(said, named), can_happen(slip, said)
+  require is_heard_of(heard, slipped(said, slip)), begins_with(heard, found)
+
+  claim is_start_of(found, named)
+
+  prove begins_with(slipped(said, slip), found)
+
+  match slip {
+    :wrong(at, bytes) => wrong_mark(said, named, at, bytes, slipped(said, slip), found)
+    :swapped(at) => swapped_digits(said, named, at, slipped(said, slip), found)
+    :lost(at, count) => lost_marks(said, named, at, count, slipped(said, slip), found)
+    :repeated(at) => repeated_group(said, named, at, slipped(said, slip), found)
+  }
+}
+
+// Which marks are digits and which are letters, and from which half of the alphabet. M is 77.
+proof fn shape(marks: [u8], named: Reference) {
+  require begins_with(marks, named)
+
+  claim every i in 0..5 + 3 * named.pairs.size {
+    if i < 2 or (i >= 5 and i % 3 != 1) {
+      is_digit_at(marks, i)
+    } else {
+      is_letter_at(marks, i) and (i < 5 or (capital(marks[i]) < 77) == (i % 6 == 1))
+    }
+  } by {
+    cases i
+  }
+}
+
+// Two calls that agree up to some mark agree on the parts before it.
+proof fn same_before(said: [u8], named: Reference, heard: [u8], found: Reference, at: Int) {
+  require is_call_of(said, named), begins_with(heard, found), 0 <= at <= said.size
+  require every i in 0..min(at, heard.size) { heard[i] == said[i] }
+
+  claim if at >= 4 { is_same_square(found, named) }
+  claim every i in 0..found.pairs.size {
+    if 7 + 3 * i <= at { i < named.pairs.size and found.pairs[i] == named.pairs[i] }
+  }
+}
+
+proof fn wrong_mark(
+  said: [u8],
+  named: Reference,
+  at: Int,
+  bytes: [u8],
+  heard: [u8],
+  found: Reference,
+) {
+  require is_call_of(said, named), can_happen(:wrong(at, bytes), said)
+  require heard == slipped(said, :wrong(at, bytes)), begins_with(heard, found)
+
+  claim is_start_of(found, named) by { cases at }
+
+  shape(heard, found)
+  same_before(said, named, heard, found, at)
+}
+
+proof fn swapped_digits(said: [u8], named: Reference, at: Int, heard: [u8], found: Reference) {
+  require is_call_of(said, named), can_happen(:swapped(at), said)
+  require heard == slipped(said, :swapped(at)), begins_with(heard, found)
+
+  claim is_start_of(found, named) by { cases at }
+
+  same_before(said, named, heard, found, at)
+}
+
+proof fn lost_marks(
+  said: [u8],
+  named: Reference,
+  at: Int,
+  count: Int,
+  heard: [u8],
+  found: Reference,
+) {
+  require is_call_of(said, named), can_happen(:lost(at, count), said)
+  require heard == slipped(said, :lost(at, count)), begins_with(heard, found)
+
+  claim is_start_of(found, named) by { cases at }
+
+  shape(said, named)
+  shape(heard, found)
+  same_before(said, named, heard, found, at)
+}
+
+proof fn repeated_group(said: [u8], named: Reference, at: Int, heard: [u8], found: Reference) {
+  require is_call_of(said, named), can_happen(:repeated(at), said)
+  require heard == slipped(said, :repeated(at)), begins_with(heard, found)
+
+  claim is_start_of(found, named) by { cases at }
+
+  shape(said, named)
+  shape(heard, found)
+  same_before(said, named, heard, found, at + 3)
+}
