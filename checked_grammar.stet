@@ -60,7 +60,7 @@ pub spec fn begins_with(marks: [u8], named: Reference) -> Bool {
     and every i in 0..named.pairs.size { has_group(marks, named, i) }
 }
 
-pub spec fn has_square(marks: [u8], named: Reference) -> Bool {
+spec fn has_square(marks: [u8], named: Reference) -> Bool {
   marks.size >= 4
     and marks[0] == 48 + named.zone / 10
     and marks[1] == 48 + named.zone % 10
@@ -68,7 +68,7 @@ pub spec fn has_square(marks: [u8], named: Reference) -> Bool {
     and capital(marks[3]) == Int(named.northing_letter)
 }
 
-pub spec fn has_group(marks: [u8], named: Reference, i: Int) -> Bool {
+spec fn has_group(marks: [u8], named: Reference, i: Int) -> Bool {
   0 <= i < named.pairs.size
     and marks.size >= 8 + 3 * i
     and marks[5 + 3 * i] == 48 + named.pairs[i].easting
@@ -117,14 +117,6 @@ pub proof fn later_pairs_change_no_check(short: Reference, long: Reference) {
   }
 }
 
-pub proof fn shortening_keeps_the_beginning(marks: [u8], short: Reference, long: Reference) {
-  require is_start_of(short, long), begins_with(marks, long)
-
-  claim begins_with(marks, short)
-
-  later_pairs_change_no_check(short, long)
-}
-
 pub proof fn the_marks_fix_the_reference(marks: [u8], short: Reference, long: Reference) {
   require begins_with(marks, short), begins_with(marks, long), short.pairs.size <= long.pairs.size
 
@@ -168,7 +160,6 @@ pub proof fn plain_marks(text: [u8], at: Int, named: Reference, done: Int) {
   claim not is_letter_at(marks_of(text[at..]), 4 - done)
 
   if at < text.size {
-    prove text[at..] == [text[at]] + text[at + 1..]
     if is_space(text[at]) {
       plain_marks(text, at + 1, named, done)
     } else if done < 4 {

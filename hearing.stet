@@ -4,7 +4,7 @@
 
 import ./checked { check_letter }
 import ./checked_grammar {
-  begins_with, has_zone, is_digit_at, is_letter_at, is_start_of, marks_of, points_at,
+  begins_with, check_after, has_zone, is_digit_at, is_letter_at, is_start_of, marks_of, points_at,
 }
 import ./parsing { read_letter, read_zone, spaces, two_digits }
 import ./reference { Pair, Reference, max_precision, zone_count }
@@ -138,12 +138,8 @@ fn with_next_group(named: Reference, marks: [u8]) -> Reference? {
   prove every said: Reference {
     if begins_with(marks, said) and said.pairs.size > named.pairs.size {
       is_start_of(longer, said)
-        and checked_grammar.check_after(longer, longer.pairs.size)
-          == checked_grammar.check_after(said, longer.pairs.size)
+        and check_after(longer, longer.pairs.size) == check_after(said, longer.pairs.size)
     }
-  } by {
-    checked_grammar.the_marks_fix_the_reference(marks, named, said)
-    checked_grammar.later_pairs_change_no_check(longer, said)
   }
 
   if check == check_letter(longer, longer.precision()) { longer } else { none }

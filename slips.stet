@@ -69,7 +69,7 @@ pub proof fn a_slip_only_shortens(
 }
 
 // Which marks are digits and which are letters, and from which half of the alphabet. M is 77.
-proof fn shape(marks: [u8], named: Reference) {
+proof fn digits_and_letters(marks: [u8], named: Reference) {
   require begins_with(marks, named)
 
   claim every i in 0..5 + 3 * named.pairs.size {
@@ -78,8 +78,6 @@ proof fn shape(marks: [u8], named: Reference) {
     } else {
       is_letter_at(marks, i) and (i < 5 or (capital(marks[i]) < 77) == (i % 6 == 1))
     }
-  } by {
-    cases i
   }
 }
 
@@ -94,6 +92,7 @@ proof fn same_before(said: [u8], named: Reference, heard: [u8], found: Reference
   }
 }
 
+// One wrong mark changes the total by no multiple of 24, or in a group, of 11.
 proof fn wrong_mark(
   said: [u8],
   named: Reference,
@@ -105,21 +104,24 @@ proof fn wrong_mark(
   require is_call_of(said, named), can_happen(:wrong(at, bytes), said)
   require heard == slipped(said, :wrong(at, bytes)), begins_with(heard, found)
 
-  claim is_start_of(found, named) by { cases at }
+  claim is_start_of(found, named)
 
-  shape(heard, found)
+  digits_and_letters(heard, found)
   same_before(said, named, heard, found, at)
 }
 
+// Swapping two digits changes the total by their difference, which is at most 9.
 proof fn swapped_digits(said: [u8], named: Reference, at: Int, heard: [u8], found: Reference) {
   require is_call_of(said, named), can_happen(:swapped(at), said)
   require heard == slipped(said, :swapped(at)), begins_with(heard, found)
 
-  claim is_start_of(found, named) by { cases at }
+  claim is_start_of(found, named)
 
   same_before(said, named, heard, found, at)
 }
 
+// Losing three marks brings a check letter from the wrong half of the alphabet into the next group.
+// Losing one, two, four or five mixes up digits and letters.
 proof fn lost_marks(
   said: [u8],
   named: Reference,
@@ -131,20 +133,21 @@ proof fn lost_marks(
   require is_call_of(said, named), can_happen(:lost(at, count), said)
   require heard == slipped(said, :lost(at, count)), begins_with(heard, found)
 
-  claim is_start_of(found, named) by { cases at }
+  claim is_start_of(found, named)
 
-  shape(said, named)
-  shape(heard, found)
+  digits_and_letters(said, named)
+  digits_and_letters(heard, found)
   same_before(said, named, heard, found, at)
 }
 
+// The second time, its check letter is from the wrong half of the alphabet.
 proof fn repeated_group(said: [u8], named: Reference, at: Int, heard: [u8], found: Reference) {
   require is_call_of(said, named), can_happen(:repeated(at), said)
   require heard == slipped(said, :repeated(at)), begins_with(heard, found)
 
-  claim is_start_of(found, named) by { cases at }
+  claim is_start_of(found, named)
 
-  shape(said, named)
-  shape(heard, found)
+  digits_and_letters(said, named)
+  digits_and_letters(heard, found)
   same_before(said, named, heard, found, at + 3)
 }
