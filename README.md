@@ -17,7 +17,7 @@ fn main() {
 }
 ```
 
-demo/main.stet shows an app that logs a call, and asks again for what it can't read.
+demo/main.stet shows an app that logs plain and checked calls, and asks again for what it can't read.
 
 | Call | What it does |
 |-|-|
@@ -29,6 +29,9 @@ demo/main.stet shows an app that logs a call, and asks again for what it can't r
 | `zone_of(place)` | Returns the zone that contains a position. |
 | `"{reference}"` | Writes a reference. Its parts are `zone`, `easting_letter`, `northing_letter` and `pairs`. |
 | `reference.precision()`, `reference.shortened(precision)` | Count its pairs, and drop some from the end. |
+| `checked_text(reference)` | Writes a reference with check letters, for the radio. |
+| `parse_checked(text)` | Returns a `Reading`, which has a `reference` and an `ending`. Fails with a `CheckedError`, which says what's wrong and where. |
+| `plain_words(reference)`, `checked_words(reference)` | Write either form as words to read out. |
 
 ## References
 In `14 BF 49 75 80`, `14` is one of 96 zones. `B` and `F` are the column and row of a square in it, from A to Z without I and O. **Each pair is one easting digit and one northing digit,** so the easting here is 478 and the northing is 950. A pair picks one of 10 by 10 smaller cells, and dropping pairs from the end names a larger cell around the same place.
@@ -37,7 +40,54 @@ In `14 BF 49 75 80`, `14` is one of 96 zones. `B` and `F` are the column and row
 |-|-|-|-|-|-|-|
 | A cell's rough width, and the most that a position can be from its centre | 100 km | 10 km | 1 km | 100 m | 10 m | 1 m |
 
-Either case is read, and spaces are optional, but a space can't split the zone or a pair. There's no check digit, so a misheard digit, or a pair that's lost from the middle, names another place. So do digits that are written eastings first, as other grids have them: `14 BF 4782 9503` is read as `14 BF 47 82 95 03`.
+Either case is read, and spaces are optional, but a space can't split the zone or a pair. This plain form has no check, so a misheard digit, or a pair that's lost from the middle, names another place. So do digits that are written eastings first, as other grids have them: `14 BF 4782 9503` is read as `14 BF 47 82 95 03`.
+
+## The checked form
+For calls, a reference can have a check letter after its grid letters and after each pair: `14 BFY 49J 75T 80L`. A pair with its check letter is a group. With this form, a slip is refused or only gives a larger cell. A slip is one wrong character, the two digits of the zone or a pair swapped, up to five characters in a row lost, or one group said twice running.
+
+```stet
+reading = gridref.parse_checked("14 BFY 49J 79T 80L")  // 75 was heard as 79.
+Console.print("{reading.reference}")                   // 14 BF 49
+match reading.ending {
+  :clean => {}
+  :cut_off(offset) | :doubtful(offset) => Console.print("ask again from offset {offset}")  // 11
+}
+```
+
+**The letters**
+1. Number the letters from A as 0 to Z as 23, skipping I and O.
+2. Start a total with twice the zone's first digit, plus its second, plus five times the first letter, plus seven times the second. The first check letter is the total's remainder on dividing by 24.
+3. Each pair adds to the total twice its first digit, plus its second. Its check letter is the total's remainder on dividing by 11, plus 12 for the second and fourth pairs.
+
+**Reading.** Either case is read, and spaces, tabs and line ends are ignored wherever they fall. Text is refused as `bad_zone`, `bad_letter` or `bad_check_letter` at the first of those that's missing or invalid. If the first check letter doesn't match, it's refused as a `mismatch`, at the zone's offset. Otherwise the reference has every pair before the first group that isn't whole and right, and the ending says what was left over.
+
+| Ending | Left over |
+|-|-|
+| `clean` | Nothing. A call that lost its last groups whole is clean too, so look at its precision. |
+| `cut_off(offset)` | Only one or two digits, after fewer than five pairs. |
+| `doubtful(offset)` | Anything else. Later groups are dropped, even if they look right. |
+
+An offset counts bytes from 0. An ending's is that of the first character that was dropped, spaces aside.
+
+**Words.** `07 XJA 09B` is said as `zero seven, X-ray Juliett Alfa, zero niner Bravo`, with the NATO alphabet, and a comma for each space. Words aren't read back in.
+
+### What can still get through
+A mistake that's worse than a slip can give the wrong place. These are some, with each way of making one counted as equally likely.
+
+| Mistake | Gives the wrong place | With the ending |
+|-|-|-|
+| Two wrong digits in one pair | 1 time in 10 | Clean |
+| Two groups in a row lost, before another | 1 in 11 | Clean |
+| Two wrong digits in the zone | 1 in 23 | Nearly always clean |
+| A wrong digit and a wrong check letter in one group | 1 in 23 | Doubtful at the next group |
+| Two wrong grid letters | 1 in 23 | Mostly doubtful at the first group, but clean 1 time in 308 overall |
+| The grid letters swapped | 1 in 23, when they're 12 apart, as in `AN` | Doubtful at the first group |
+| The second grid letter swapped with the check letter | 3 in 10 | Doubtful at the first group |
+| The first grid letter said twice | 1 in 25 | Doubtful at the first group |
+
+Where it takes a later group to raise the doubt, a call that has none is clean. So have callers give at least one pair, and **if a reading is doubtful and has no pairs, ask again from the start,** as the demo does.
+
+Don't fall back on `parse` or `decode` for a checked call that's refused. With its F lost, `14 BFY` is the plain reference `14 BY`.
 
 ## The projection
 1. The Earth is taken as a sphere inside a tilted cube. The front face's middle is at 30°N 20°E, where grid north is 10° east of true north. cube.stet lists the faces.
@@ -48,12 +98,18 @@ Either case is read, and spaces are optional, but a space can't split the zone o
 Easting and northing follow the grid, and not the compass. A cell's sides can be some 30% off its rough width, and it's skewed near the cube's corners, so work out distances and bearings from decoded positions.
 
 ## What's proved
-**Text**
+**Plain text**
 - A written reference never has an I or an O, and has as many easting digits as northing digits. Parsing it gives back the same zone, letters and digits.
 - `parse` and `decode` read every spelling of a reference as that reference, and refuse all other text. A spelling is in either case, with any spaces that don't split the zone or a pair. grammar.stet defines it.
 - Any spelling that's cut off is refused if it ends before the second letter or inside a pair. Otherwise it's read with the pairs that got through.
 - A refusal asks for the part that comes after the text before its offset, and never for a sixth pair.
 - `parse` ends without a panic on any text. `decode` ends too, and has no panics but those of `centre`.
+
+**Checked text**
+- `checked_text` writes the check letters that are described above. Reading that gives back exactly the reference, clean.
+- A checked reference with one slip or none, in any case and spacing, and cut off anywhere, is refused or read as the caller's own reference, whole or shortened. slips.stet defines a slip.
+- `parse_checked` gives the longest reference whose checked form the text begins with, case and spaces aside, and refuses the text only if there's none. Its endings, refusals and offsets are those described above. It ends without a panic on any text.
+- No text is accepted by both `parse` and `parse_checked`.
 
 **The grid**
 - Once a position is projected to a point of the grid, its reference names that point's zone and a cell that contains it. No cell of the grid reaches across a zone edge.
@@ -78,4 +134,6 @@ Tests try both facts at the poles, the 180th meridian and all over the Earth, an
 - That the projection is the one described above. Tests compare it with a plain model in spherical trigonometry, and with fixed references. They cover every lettered square, every zone's corners and both sides of zone edges.
 - Distances and areas on the ground, measured on a sphere for 625 cells of each face at each precision, including those at its corners and edges. Sides are from 0.72 to 1.26 of the rough width, and no corner is over 0.89 of it from the centre.
 - That a position on a zone edge is in the zone to its grid east or north. It's tested along the edges that cross each face's middle.
-- That a refusal's offset is at the part that's wrong.
+- That a plain refusal's offset is at the part that's wrong.
+- The words for both forms.
+- How often the worse mistakes get through. Tests count every way of making each one, in a sample call or in every lettered square.
