@@ -1,6 +1,6 @@
 // Says a reference in words, for a caller to read out.
 
-import ./reference { Digit, Letter, letter_index }
+import ./reference { Digit, Letter, alphabet, letter_index }
 
 const digit_words = [
   "zero", "one", "two", "three", "four", "five", "six", "seven", "eight", "niner",
@@ -14,6 +14,8 @@ const letter_words = [
 
 // Takes either written form. Each of its spaces becomes a comma.
 pub fn say(written: Str) -> Text {
+  require written.bytes.all(byte => byte == ' ' or byte.is_digit() or alphabet.has(byte))
+
   written.split(' ').map(part => part.bytes.map(word_for).join(" ")).join(", ")
 }
 
