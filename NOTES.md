@@ -21,7 +21,7 @@ None.
 - A zone is always two digits. `7 KD` is refused, since it may be what was heard of `37 KD`.
 - A zone alone is refused, in both forms.
 - In plain text, anything but spaces after a fifth pair is refused as `too_many_pairs`, even if it isn't a pair.
-- In checked text, a zone that's wrong in either digit is refused at the offset of its first. A part that's missing is refused at the end of the text, after any spaces.
+- In checked text, a zone that's invalid or unfinished is refused at the offset of its first character. If the text ends before a part starts, the offset is the text's end, after any spaces.
 - Tabs and line ends count as spaces. No other separator is read.
 - Shortening to more pairs than a reference has leaves it as it is.
 - Positions come back in whatever datum they went in with. None is converted.
