@@ -1,7 +1,8 @@
 # Notes
 
 ## Open questions
-None.
+- Should words that end in a bare `twenty`, `thirty` and so on up to `ninety` be read? The ticket allows `fourteen, Bravo Foxtrot, forty`, but that's also what's left of `fourteen, Bravo Foxtrot, forty nine` when the line drops, and `14 BF 40` is some 90 km from `14 BF 49`. Rule 6 outranks the ticket, so it's refused for that pair, unless a comma or a full stop follows.
+- Do the transcripts put a full stop at the end of a call that dropped? If so, `forty.` is no safer than `forty`, and should be refused too. Today it's read as 40.
 
 ## Rules that must always hold
 1. The grid letters never include I or O.
@@ -14,14 +15,17 @@ None.
 8. A checked reference with one slip, even if it's also cut off anywhere, is refused or gives the caller's own reference, whole or shortened. Spaces aside, a slip is one wrong character, the two digits of the zone or a pair swapped, up to five characters in a row lost, or one group said twice running.
 9. Reading a checked reference as written gives back exactly that reference, clean.
 10. No text is accepted as both plain and checked.
+11. Reading the words that the package writes for a plain reference gives back exactly that reference.
 
 ## Other rules
 - A point on an edge belongs to the cell on its grid east or north. To allow for rounding, a point within about 10 nm of a cell's edge counts as on it. Exactly on an edge between two faces, it belongs to the one that cube.stet lists first.
 - Longitudes 180 and -180 give the same reference, and so does every longitude at a pole.
 - A zone is always two digits. `7 KD` is refused, since it may be what was heard of `37 KD`.
-- A zone alone is refused, in both forms.
+- A zone alone is refused, in both forms and in words.
 - In plain text, anything but spaces after a fifth pair is refused as `too_many_pairs`, even if it isn't a pair.
 - In checked text, a zone that's invalid or unfinished is refused at the offset of its first character. If the text ends before a part starts, the offset is the text's end, after any spaces.
-- Tabs and line ends count as spaces. No other separator is read.
+- In words, an empty part, as in `fourteen,, Bravo Foxtrot` or `fourteen, .`, is wrong and not missing. It's refused at the comma or full stop that ends it.
+- In words, a hyphen has no spaces beside it, and `X-ray` needs its hyphen.
+- Tabs and line ends count as spaces, and no other character does. Only words have other separators.
 - Shortening to more pairs than a reference has leaves it as it is.
 - Positions come back in whatever datum they went in with. None is converted.
