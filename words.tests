@@ -30,3 +30,32 @@ test "taking the words down gives the written form" (named: Reference) {
   expect taken_down(plain_words(named)) == "{named}"
   expect taken_down(checked_words(named)) == checked_text(named)
 }
+
+test "each word that's written is looked up as what it stands for, in any case" {
+  mark = each(0..34)
+  byte = "0123456789ABCDEFGHJKLMNPQRSTUVWXYZ"[mark]
+  word = word_for(byte)
+  heard = each("{word}", word.lower_ascii(), word.upper_ascii())
+  expect digit_for(heard) == if mark < 10 { mark } else { none }
+  expect letter_for(heard) == if mark < 10 { none } else { Char(byte) }
+}
+
+test "nine, Alpha and Juliet are known too" {
+  expect digit_for(each("nine", "NINE")) == 9
+  expect letter_for(each("Alpha", "aLPHA")) == 'A'
+  expect letter_for(each("Juliet", "juliet")) == 'J'
+}
+
+test "so are the numbers that English has one word for" {
+  teens = "ten Eleven TWELVE thirteen fourteen fifteen sixteen seventeen eighteen nineteen"
+  tens = "twenty Thirty FORTY fifty sixty seventy eighty ninety"
+  expect teens.words().filter_map(word => teen_for(word))
+    == [10, 11, 12, 13, 14, 15, 16, 17, 18, 19]
+  expect tens.words().filter_map(word => tens_for(word)) == [20, 30, 40, 50, 60, 70, 80, 90]
+}
+
+test "other words aren't" {
+  word = each("", "oh", "4", "B", "India", "Oscar", "Xray", "Whisky", "fourty", "nin", "ninerty")
+  expect digit_for(word) is none and teen_for(word) is none and tens_for(word) is none
+  expect letter_for(word) is none
+}
