@@ -12,6 +12,7 @@ import ./placing { has_sound_trigonometry, is_middle }
 import ./position
 import ./projection
 import ./reference
+import ./transcript
 import ./words
 
 pub type Position = position.Position
@@ -33,6 +34,8 @@ pub type Reading = hearing.Reading
 pub type Ending = hearing.Ending
 pub type CheckedError = hearing.CheckedError
 pub type CheckedProblem = hearing.Problem
+
+pub type WordsError = transcript.WordsError
 
 // Returns the reference of the cell that contains `place`, with `precision` pairs of digits.
 pub fn encode(place: Position, precision: Precision) -> Reference {
@@ -127,6 +130,10 @@ pub fn plain_words(named: Reference) -> Text { words.say(named.text()) }
 
 // The same for its checked form, as in "zero seven, X-ray Juliett Alfa, zero niner Bravo".
 pub fn checked_words(named: Reference) -> Text { words.say(checked_text(named)) }
+
+// Reads a plain reference from the words of a call, as in "fourteen, Bravo Foxtrot, four niner". A
+// last pair such as "forty" needs a comma or a full stop, since it may have been cut off.
+pub fn parse_words(text: Str) -> Reference fails WordsError { transcript.parse(text) }
 
 fn locate(place: Position) -> GridPoint {
   placing.point_at(projection.project(place)) else panic("a projected point is on its face")

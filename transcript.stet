@@ -1,0 +1,89 @@
+// Reads a plain reference from the words of a call, as in "fourteen, Bravo Foxtrot, forty nine".
+
+import ./parsing { Problem, spaces }
+import ./reference { Letter, Pair, Reference, Zone, max_precision, zone_count }
+import ./words { digit_for, letter_for, teen_for, tens_for }
+
+// `offset` counts the bytes before the first part that's wrong, or all of them if one is missing.
+pub data WordsError { problem: Problem, offset: Int }
+
+pub WordsError is Shown {
+  fn text(self) -> Text {
+    expected = match @problem {
+      :bad_zone => "the words for a zone from 01 to {zone_count}"
+      :bad_letter => "the words for two grid letters, which are never India or Oscar"
+      :bad_pair => "the words for a whole pair of digits"
+      :too_many_pairs => "no more than {max_precision} pairs of digits"
+    }
+
+    "at offset {@offset}, expected {expected}"
+  }
+}
+
+pub fn parse(text: [u8]) -> Reference fails WordsError {
+  from_zone = text.trim_start_chars(spaces)
+  zone = zone_in(first_part(from_zone)) else fail refusal(:bad_zone, text, from_zone)
+  from_letters = later_parts(from_zone)
+  (easting_letter, northing_letter) =
+    letters_in(first_part(from_letters)) else fail refusal(:bad_letter, text, from_letters)
+
+  var pairs = List<Pair>(), rest = later_parts(from_letters)
+  while not rest.is_empty() {
+    if pairs.size == max_precision { fail refusal(:too_many_pairs, text, rest) }
+    pairs.push(first_pair(rest) else fail refusal(:bad_pair, text, rest))
+    rest = later_parts(rest)
+  }
+
+  Reference { zone, easting_letter, northing_letter, pairs }
+}
+
+// `rest` is the text from the part that's wrong to the end.
+fn refusal(problem: Problem, text: [u8], rest: [u8]) -> WordsError {
+  WordsError { problem, offset: text.size - rest.size }
+}
+
+// Leaves out the spaces after the part, and a full stop that ends the text. Any other full stop
+// stays in its part, where it matches no word.
+fn first_part(rest: [u8]) -> [u8] {
+  (before, after) = rest.cut(',')
+  part = before.trim_end_chars(spaces)
+  if after is none and part.strip_suffix(".") is some(ended) { return ended.trim_end_chars(spaces) }
+  part
+}
+
+// Returns what follows the first part, its comma and any spaces.
+fn later_parts(rest: [u8]) -> [u8] {
+  after = rest.cut(',').1 else return []
+  after.trim_start_chars(spaces)
+}
+
+fn zone_in(part: [u8]) -> Zone? { Zone.of(try number_in(part)) }
+
+fn letters_in(part: [u8]) -> (Letter, Letter)? {
+  gap = try part.find_in(spaces)
+  (try letter_for(part[..gap]), try letter_for(part[gap..].trim_start_chars(spaces)))
+}
+
+fn first_pair(rest: [u8]) -> Pair? {
+  // If nothing follows "forty", it may be all that was heard of "forty nine", and 40 would name
+  // some other place. A comma or a full stop shows that the number is whole.
+  if tens_for(rest.trim_end_chars(spaces)) is not none { return none }
+
+  number = try number_in(first_part(rest))
+  Pair { easting: number / 10, northing: number % 10 }
+}
+
+const spaces_and_hyphen = ascii_set(" \t\r\n-")
+
+// Reads two digits, as in "four nine", or a number from ten up, as in "forty nine" or "forty-nine".
+fn number_in(part: [u8]) -> Int? {
+  gap = part.find_in(spaces_and_hyphen) else return teen_for(part) else tens_for(part)
+  has_hyphen = part[gap] == '-'
+  units =
+    try digit_for(if has_hyphen { part[gap + 1..] } else { part[gap..].trim_start_chars(spaces) })
+  if tens_for(part[..gap]) is some(tens) {
+    return if units == 0 { none } else { tens + units }
+  }
+
+  if has_hyphen { none } else { 10 * try digit_for(part[..gap]) + units }
+}

@@ -1,0 +1,139 @@
+import ./gridref { checked_words, parse_words, plain_words }
+
+fn heard(text: Str) -> Text { "{parse_words(text)}" }
+
+fn refused(text: Str) -> (Problem, Int)? {
+  _ = parse_words(text) catch error { return (error.problem, error.offset) }
+  none
+}
+
+test heard {
+  "one four, Bravo Foxtrot, four niner, seven five"            => "14 BF 49 75"
+  "fourteen, bravo foxtrot, forty nine, seventy-five"          => "14 BF 49 75"
+  "zero seven,X-RAY  JULIET , zero nine,"                      => "07 XJ 09"
+  "ninety, Alpha Zulu"                                         => "90 AZ"
+  "ten, Alfa Alfa, eleven, nineteen"                           => "10 AA 11 19"
+  "ninety-six, Zulu Zulu, ninety-niner, nine niner, zero zero" => "96 ZZ 99 99 00"
+  " \tone\r\nfour\n,\tBravo \t Foxtrot,forty\nnine \n. \r\n"   => "14 BF 49"
+}
+
+test "five pairs are read, with a comma, a full stop or neither at the end" {
+  call = "Fourteen, Bravo Foxtrot, forty niner, seven five, eighty, twenty three, seventy four"
+  expect heard(call + each(".", ",", "", " , ", " . ")) == "14 BF 49 75 80 23 74"
+}
+
+test "the words that are written are read back" (named: Reference) {
+  expect parse_words(plain_words(named)) == named
+}
+
+test "the words of the checked form are refused" (named: Reference) {
+  expect parse_words(checked_words(named)) fails WordsError { problem: :bad_letter, .. }
+}
+
+test "a zone is from 01 to 96, in words" {
+  zone = each("seven", "ninety seven", "14", "zero zero", "oh seven", "fourteen.", "one-four", "")
+  expect refused("{zone}, Kilo Delta") == (:bad_zone, 0)
+  expect refused(each("", "14, Bravo Foxtrot", "fourteen Bravo Foxtrot")) == (:bad_zone, 0)
+  expect refused(" \t seven, Kilo Delta") == (:bad_zone, 3)
+}
+
+test "the grid letters are two of the words for letters" {
+  letters = each(
+    "Bravo Oscar",
+    "India Bravo",
+    "Bravo",
+    "B F",
+    "BravoFoxtrot",
+    "Bravo-Foxtrot",
+    "Bravo, Foxtrot",
+    "X ray Bravo",
+    "Bravo Foxtrot Yankee, four niner Juliett",
+    "Bravo Foxtrot forty nine",
+  )
+
+  expect refused("{each("fourteen", "one four")}, {letters}") == (:bad_letter, 10)
+}
+
+test "a part that's missing is refused at the text's end" {
+  text = each("fourteen", "fourteen,", "fourteen.", "fourteen , \n", "fourteen . ", "forty")
+  expect refused(text) == (:bad_letter, text.size)
+  expect refused("  ") == (:bad_zone, 2)
+}
+
+test "a pair is two digits, or a number from ten to ninety nine" {
+  pair = each(
+    "four",
+    "oh five",
+    "four-nine",
+    "forty nine seventy five",
+    "49",
+    "forty 9",
+    "fortynine",
+    "forty zero",
+    "forty-zero",
+    "forty ten",
+    "ten four",
+    "four forty",
+    "four nine seven",
+    "forty-",
+    "forty -nine",
+    "forty- nine",
+    "forty--nine",
+    "-nine",
+    "one hundred",
+    "four niner Juliett",
+  )
+
+  expect refused("fourteen, Bravo Foxtrot, {pair}{each("", ".", ", ten")}") == (:bad_pair, 25)
+}
+
+test "anything after a fifth pair and its comma is too many" {
+  five = "ten, Alfa Alfa, eleven, twelve, thirteen, fifteen, sixteen"
+  expect refused("{five}, {each("seventeen", "forty", "over", ",", ".")}") == (:too_many_pairs, 60)
+  expect refused("{five}{each(" seventeen", ". seventeen", "..")}") == (:bad_pair, 51)
+}
+
+test "a full stop that doesn't end the text makes its part wrong" {
+  expect refused("fourteen, Bravo Foxtrot{each(". ten", "., ten", ".,", "..", ". .")}")
+    == (:bad_letter, 10)
+  expect refused("fourteen, Bravo Foxtrot, {each("forty. nine", ".ten", "ten., ten")}")
+    == (:bad_pair, 25)
+}
+
+test "an empty part is refused at the comma or full stop that ends it" {
+  expect refused(each(",", ".", ", fourteen, Bravo Foxtrot")) == (:bad_zone, 0)
+  expect refused("fourteen, {each(",", ".", ", Bravo Foxtrot")}") == (:bad_letter, 10)
+  expect refused("fourteen, Bravo Foxtrot, {each(",", ".", ", ten")}") == (:bad_pair, 25)
+}
+
+test "only spaces, tabs and line ends are spaces" {
+  other = each("\u{0}", "\u{b}", "\u{c}", "\u{a0}", "\u{2011}", ";")
+  expect refused("{other}fourteen, Bravo Foxtrot") == (:bad_zone, 0)
+  expect refused("forty{other}nine, Bravo Foxtrot") == (:bad_zone, 0)
+  expect refused("fourteen, Bravo{other}Foxtrot") == (:bad_letter, 10)
+  expect refused("fourteen, Bravo Foxtrot, ten{other}") == (:bad_pair, 25)
+}
+
+test "a last pair that may have lost its units needs a comma or a full stop" {
+  tens = each(2..=9)
+  word = "twenty thirty forty fifty sixty seventy eighty ninety".words().list()[tens - 2]
+  call = "fourteen, Bravo Foxtrot, {word}"
+  expect refused(call + each("", " ", "\r\n")) == (:bad_pair, 25)
+  expect heard(call + each(",", ".", " . ")) == "14 BF {tens}0"
+}
+
+test "a last pair that can't go on needs neither" {
+  expect heard("fourteen, Bravo Foxtrot, ten") == "14 BF 10"
+  expect heard("fourteen, Bravo Foxtrot, four zero") == "14 BF 40"
+}
+
+test "a refusal of words says what was expected, and where" {
+  (problem, expected): (Problem, Str) = each(
+    (:bad_zone, "the words for a zone from 01 to 96"),
+    (:bad_letter, "the words for two grid letters, which are never India or Oscar"),
+    (:bad_pair, "the words for a whole pair of digits"),
+    (:too_many_pairs, "no more than 5 pairs of digits"),
+  )
+
+  expect "{WordsError { problem, offset: 3 }}" == "at offset 3, expected {expected}"
+}
