@@ -133,7 +133,12 @@ pub fn checked_words(named: Reference) -> Text { words.say(checked_text(named)) 
 
 // Reads a plain reference from the words of a call, as in "fourteen, Bravo Foxtrot, four niner". A
 // last pair such as "forty" needs a comma or a full stop, since it may have been cut off.
-pub fn parse_words(text: Str) -> Reference fails WordsError { transcript.parse(text) }
+pub fn parse_words(text: Str) -> Reference fails WordsError {
+  claim never panics
+  claim terminates
+
+  transcript.parse(text)
+}
 
 fn locate(place: Position) -> GridPoint {
   placing.point_at(projection.project(place)) else panic("a projected point is on its face")

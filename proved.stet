@@ -8,6 +8,7 @@ import ./placing { has_sound_trigonometry }
 import ./position { direction_of }
 import ./reference { spells }
 import ./slips { Slip, can_happen, is_heard_of, slipped }
+import ./transcript
 
 pub proof fn what_is_written_reads_back(named: Reference) {
   claim gridref.parse(named.text()) == named
@@ -88,6 +89,22 @@ pub proof fn a_slip_is_never_misread(named: Reference, slip: Slip, heard: Str) {
   checked_grammar.the_written_marks(gridref.checked_text(named), named)
   if gridref.parse_checked(heard) returns reading {
     slips.a_slip_only_shortens(said, named, slip, marks_of(heard), reading.reference)
+  }
+}
+
+// A caller says a reference in any words that are read, and the line may drop anywhere. If what was
+// heard is read at all, it's as the caller's own reference, whole or shortened.
+pub proof fn cut_off_words_are_never_misread(whole: Str, heard: Str) {
+  require whole.starts_with(heard)
+
+  claim if gridref.parse_words(whole) returns named {
+    if gridref.parse_words(heard) returns short { short == named.shortened(short.precision()) }
+  }
+
+  if gridref.parse_words(whole) returns named {
+    if gridref.parse_words(heard) returns short {
+      transcript.a_beginning_reads_as_less(whole, heard, named, short)
+    }
   }
 }
 

@@ -1,5 +1,7 @@
 // Reads a plain reference from the words of a call, as in "fourteen, Bravo Foxtrot, forty nine".
 
+part proofs/parts
+
 import ./parsing { Problem, spaces }
 import ./reference { Letter, Pair, Reference, Zone, max_precision, zone_count }
 import ./words { digit_for, letter_for, teen_for, tens_for }
@@ -20,7 +22,28 @@ pub WordsError is Shown {
   }
 }
 
+// Each part of the text is read as that part of the reference, and there are no more.
+pub spec fn reads_as(text: [u8], named: Reference) -> Bool {
+  zone_in(first_part(from_part(text, 0))) == named.zone
+    and letters_in(first_part(from_part(text, 1))) == (named.easting_letter, named.northing_letter)
+    and from_part(text, 2 + named.pairs.size).is_empty()
+    and every i, pair in named.pairs { first_pair(from_part(text, 2 + i)) == pair }
+}
+
+// The text from the start of this part on, counting from 0.
+spec fn from_part(text: [u8], index: Int) -> [u8] {
+  claim result.size <= text.size
+
+  if index <= 0 { return text.trim_start_chars(spaces) }
+  after = from_part(text, index - 1).cut(',').1 else return []
+  after.trim_start_chars(spaces)
+}
+
 pub fn parse(text: [u8]) -> Reference fails WordsError {
+  claim never panics
+  claim terminates
+  claim if succeeds { reads_as(text, result) }
+
   from_zone = text.trim_start_chars(spaces)
   zone = zone_in(first_part(from_zone)) else fail refusal(:bad_zone, text, from_zone)
   from_letters = later_parts(from_zone)
@@ -29,6 +52,10 @@ pub fn parse(text: [u8]) -> Reference fails WordsError {
 
   var pairs = List<Pair>(), rest = later_parts(from_letters)
   while not rest.is_empty() {
+    invariant pairs.size <= max_precision and rest == from_part(text, 2 + pairs.size)
+    invariant every i, pair in pairs { first_pair(from_part(text, 2 + i)) == pair }
+    decreases max_precision - pairs.size
+
     if pairs.size == max_precision { fail refusal(:too_many_pairs, text, rest) }
     pairs.push(first_pair(rest) else fail refusal(:bad_pair, text, rest))
     rest = later_parts(rest)

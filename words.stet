@@ -53,3 +53,20 @@ pub fn letter_for(word: [u8]) -> Letter? {
 fn position_of(word: [u8], known: [Str]) -> Int? {
   known.find_where(candidate => word.equals_no_case_ascii(candidate))
 }
+
+// What's left of a word that's cut off is never a word for something else, as long as it's looked
+// up as the same kind of word. "sixty" and "sixteen" both begin with the digit "six".
+pub proof fn a_cut_word_keeps_its_meaning(short: [u8], long: [u8]) {
+  require short.is_prefix_of(long)
+
+  claim if digit_for(short) is some(a) and digit_for(long) is some(b) { a == b }
+  claim if letter_for(short) is some(a) and letter_for(long) is some(b) { a == b }
+  claim if teen_for(short) is some(a) and teen_for(long) is some(b) { a == b }
+  claim if teen_for(short) is not none { digit_for(long) is none and tens_for(long) is none }
+}
+
+pub proof fn no_number_has_a_full_stop(word: [u8]) {
+  require word.has('.')
+
+  claim digit_for(word) is none and teen_for(word) is none and tens_for(word) is none
+}
