@@ -126,7 +126,11 @@ pub fn parse_checked(text: Str) -> Reading fails CheckedError {
 }
 
 // Writes a reference for a caller to read out, as in "zero seven, X-ray Juliett, zero niner".
-pub fn plain_words(named: Reference) -> Text { words.say(named.text()) }
+pub fn plain_words(named: Reference) -> Text {
+  claim never panics
+
+  words.say(named.text())
+}
 
 // The same for its checked form, as in "zero seven, X-ray Juliett Alfa, zero niner Bravo".
 pub fn checked_words(named: Reference) -> Text { words.say(checked_text(named)) }

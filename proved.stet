@@ -92,6 +92,14 @@ pub proof fn a_slip_is_never_misread(named: Reference, slip: Slip, heard: Str) {
   }
 }
 
+pub proof fn the_plain_words_read_back(named: Reference) {
+  claim if gridref.plain_words(named) returns said { gridref.parse_words(said) == named }
+
+  if gridref.plain_words(named) returns said {
+    transcript.what_is_said_reads_back(said, named.text(), named)
+  }
+}
+
 // A caller says a reference in any words that are read, and the line may drop anywhere. If what was
 // heard is read at all, it's as the caller's own reference, whole or shortened.
 pub proof fn cut_off_words_are_never_misread(whole: Str, heard: Str) {

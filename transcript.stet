@@ -1,9 +1,9 @@
 // Reads a plain reference from the words of a call, as in "fourteen, Bravo Foxtrot, forty nine".
 
-part proofs/parts
+part proofs/parts, proofs/read_back
 
 import ./parsing { Problem, spaces }
-import ./reference { Letter, Pair, Reference, Zone, max_precision, zone_count }
+import ./reference { Digit, Letter, Pair, Reference, Zone, max_precision, spells, zone_count }
 import ./words { digit_for, letter_for, teen_for, tens_for }
 
 // `offset` counts the bytes before the first part that's wrong, or all of them if one is missing.
@@ -43,6 +43,9 @@ pub fn parse(text: [u8]) -> Reference fails WordsError {
   claim never panics
   claim terminates
   claim if succeeds { reads_as(text, result) }
+  claim every named: Reference {
+    if reads_as(text, named) { succeeds and result == named }
+  }
 
   from_zone = text.trim_start_chars(spaces)
   zone = zone_in(first_part(from_zone)) else fail refusal(:bad_zone, text, from_zone)

@@ -24,10 +24,24 @@ const tens_words = ["twenty", "thirty", "forty", "fifty", "sixty", "seventy", "e
 pub fn say(written: Str) -> Text {
   require written.bytes.all(byte => byte == ' ' or byte.is_digit() or alphabet.has(byte))
 
+  claim result == said(written)
+
   written.split(' ').map(part => part.bytes.map(word_for).join(" ")).join(", ")
 }
 
+pub spec fn said(written: [u8]) -> [u8] { written.parts(' ').map(said_part).join(", ") }
+
+pub spec fn said_part(part: [u8]) -> [u8] { part.map(word_of).join(" ") }
+
+pub spec fn word_of(mark: u8) -> [u8] {
+  if '0' <= mark <= '9' { return digit_words[mark - '0'] }
+  letter = Letter.of(Char(mark)) else return []
+  letter_words[letter_index(letter)]
+}
+
 fn word_for(mark: u8) -> Str {
+  claim result == word_of(mark)
+
   if Digit.of(Int(mark) - Int('0')) is some(digit) { return digit_words[digit] }
   letter = Letter.of(Char(mark)) else panic("only digits and grid letters are written")
   letter_words[letter_index(letter)]
@@ -69,4 +83,28 @@ pub proof fn no_number_has_a_full_stop(word: [u8]) {
   require word.has('.')
 
   claim digit_for(word) is none and teen_for(word) is none and tens_for(word) is none
+}
+
+pub spec fn is_plain_word(word: [u8]) -> Bool {
+  word.size > 0 and word.size < 10 and every byte in word { byte >= 'A' or byte == '-' }
+}
+
+pub proof fn a_digit_reads_back(digit: Digit) {
+  spec word = word_of(u8(48 + digit))
+
+  claim is_plain_word(word) and not word.has('-')
+  claim digit_for(word) == digit and tens_for(word) is none
+}
+
+pub proof fn a_letter_reads_back(letter: Letter) {
+  spec word = word_of(u8(Int(letter)))
+
+  claim is_plain_word(word)
+  claim letter_for(word) == letter
+}
+
+pub proof fn no_tens_word_has_a_space(word: [u8]) {
+  require word.has(' ')
+
+  claim tens_for(word) is none
 }
