@@ -29,6 +29,7 @@ pub fn say(written: Str) -> Text {
   written.split(' ').map(part => part.bytes.map(word_for).join(" ")).join(", ")
 }
 
+// What `say` writes, for claims to use.
 pub spec fn said(written: [u8]) -> [u8] { written.parts(' ').map(said_part).join(", ") }
 
 pub spec fn said_part(part: [u8]) -> [u8] { part.map(word_of).join(" ") }
@@ -68,8 +69,8 @@ fn position_of(word: [u8], known: [Str]) -> Int? {
   known.find_where(candidate => word.equals_no_case_ascii(candidate))
 }
 
-// What's left of a word that's cut off is never a word for something else, as long as it's looked
-// up as the same kind of word. "sixty" and "sixteen" both begin with the digit "six".
+// A word that's cut off is never another word of the same kind. It may be one of another kind, as
+// "six" is of "sixty", but never a number from ten to nineteen.
 pub proof fn a_cut_word_keeps_its_meaning(short: [u8], long: [u8]) {
   require short.is_prefix_of(long)
 
@@ -85,6 +86,7 @@ pub proof fn no_number_has_a_full_stop(word: [u8]) {
   claim digit_for(word) is none and teen_for(word) is none and tens_for(word) is none
 }
 
+// It has no space, comma or full stop.
 pub spec fn is_plain_word(word: [u8]) -> Bool {
   word.size > 0 and word.size < 10 and every byte in word { byte >= 'A' or byte == '-' }
 }

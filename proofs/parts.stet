@@ -31,25 +31,16 @@ proof fn cut_parts(whole: [u8], heard: [u8], index: Int) {
 
   claim from_part(heard, index).is_prefix_of(from_part(whole, index))
 
-  if index == 0 {
-    cut_spaces(whole, heard)
-  } else {
+  if index > 0 {
     cut_parts(whole, heard, index - 1)
     spec long = from_part(whole, index - 1)
     spec short = from_part(heard, index - 1)
-    if short.find(',') is some(comma) {
-      prove long.find(',') == comma
-      cut_spaces(long[comma + 1..], short[comma + 1..])
-    }
+    if short.find(',') is some(comma) { prove long.find(',') == comma }
   }
 }
 
-proof fn cut_spaces(whole: [u8], heard: [u8]) {
-  require heard.is_prefix_of(whole)
-
-  claim heard.trim_start_chars(spaces).is_prefix_of(whole.trim_start_chars(spaces))
-}
-
+// A part that's cut off is what's left of the text, spaces aside, unless a full stop ended it. Then
+// the whole part had a full stop inside it.
 proof fn cut_first_part(whole: [u8], heard: [u8]) {
   require heard.is_prefix_of(whole)
 
@@ -65,9 +56,6 @@ proof fn cut_letters(whole: [u8], heard: [u8]) {
   claim if letters_in(heard) is some(a) and letters_in(whole) is some(b) { a == b }
 
   if heard.find_in(spaces) is some(gap) {
-    prove whole.find_in(spaces) == gap
-    prove whole[..gap] == heard[..gap]
-    cut_spaces(whole[gap..], heard[gap..])
     words.a_cut_word_keeps_its_meaning(
       heard[gap..].trim_start_chars(spaces),
       whole[gap..].trim_start_chars(spaces),
@@ -94,9 +82,6 @@ proof fn cut_number(whole: [u8], heard: [u8]) {
   }
 
   if heard.find_in(spaces_and_hyphen) is some(gap) {
-    prove whole.find_in(spaces_and_hyphen) == gap
-    prove whole[..gap] == heard[..gap] and whole[gap] == heard[gap]
-    cut_spaces(whole[gap..], heard[gap..])
     words.a_cut_word_keeps_its_meaning(
       heard[gap..].trim_start_chars(spaces),
       whole[gap..].trim_start_chars(spaces),
@@ -115,13 +100,9 @@ proof fn a_full_stop_spoils_a_number(part: [u8]) {
   claim number_in(part) is none
 
   if part.find_in(spaces_and_hyphen) is some(gap) {
-    if part[..gap].has('.') {
-      words.no_number_has_a_full_stop(part[..gap])
-    } else {
+    if not part[..gap].has('.') {
       words.no_number_has_a_full_stop(part[gap + 1..])
       words.no_number_has_a_full_stop(part[gap..].trim_start_chars(spaces))
     }
-  } else {
-    words.no_number_has_a_full_stop(part)
   }
 }

@@ -7,6 +7,7 @@ pub proof fn what_is_said_reads_back(text: [u8], written: [u8], named: Reference
 
   claim reads_as(text, named)
 
+  // A plain reference is parts of two marks, and each is said as two words before a comma.
   prove has_parts_of_two(written)
 
   said_from(text, written, 0)
@@ -49,14 +50,10 @@ proof fn said_from(text: [u8], written: [u8], index: Int) {
   claim if 3 * index + 2 == written.size { from_part(text, index + 1).is_empty() }
 
   spec rest = written[3 * index..]
-  prove has_parts_of_two(rest)
   said_first(rest)
   if index > 0 {
     said_from(text, written, index - 1)
-    prove has_parts_of_two(written[3 * index - 3..])
     said_first(written[3 * index - 3..])
-    prove written[3 * index - 3..][3..] == rest
-    prove ([' '] + words.said(rest)).trim_start_chars(spaces) == words.said(rest)
   }
 }
 
@@ -79,13 +76,8 @@ proof fn said_first(written: [u8]) {
   prove words.said_part(written[..2]) == first
   prove not first.has(',')
   if written.size == 2 {
-    parts_one(written, ' ')
     prove written[..2] == written
-    prove said == first
-    cut_join(first, ',', [])
   } else {
-    prove written == written[..2] + [' '] + written[3..]
-    parts_join(written[..2], ' ', written[3..])
     spec later = written[3..].parts(' ').map(words.said_part)
     prove written.parts(' ').map(words.said_part) == [first] + later
     join_first(first, later)
@@ -107,12 +99,6 @@ proof fn mark_has_a_word(mark: u8) {
   require is_mark(mark)
 
   claim words.is_plain_word(words.word_of(mark))
-
-  if mark <= '9' {
-    words.a_digit_reads_back(mark - '0')
-  } else {
-    words.a_letter_reads_back(Char(mark))
-  }
 }
 
 proof fn split_words(rest: [u8], first: [u8], second: [u8]) {
@@ -126,9 +112,6 @@ proof fn split_words(rest: [u8], first: [u8], second: [u8]) {
   claim if not first.has('-') { part.find_in(spaces_and_hyphen) == first.size }
   claim part[..first.size] == first and part[first.size..].trim_start_chars(spaces) == second
   claim rest.trim_end_chars(spaces).has(' ')
-
-  prove part.trim_end_chars(spaces) == part
-  prove rest[first.size] == ' ' and rest[first.size + 1] == second[0]
 }
 
 proof fn said_number(rest: [u8], tens: Digit, units: Digit) {
