@@ -32,6 +32,7 @@ demo/main.stet shows an app that logs plain and checked calls, and asks again fo
 | `checked_text(reference)` | Writes a reference with check letters, for the radio. |
 | `parse_checked(text)` | Returns a `Reading`, which has a `reference` and an `ending`. Fails with a `CheckedError`, which says what's wrong and where. |
 | `plain_words(reference)`, `checked_words(reference)` | Write either form as words to read out. |
+| `parse_words(text)` | Returns the `Reference` that the words of a plain call name. Fails with a `WordsError`, which says what was expected and where. |
 
 ## References
 In `14 BF 49 75 80`, `14` is one of 96 zones. `B` and `F` are the column and row of a square in it, from A to Z without I and O. **Each pair is one easting digit and one northing digit,** so the easting here is 478 and the northing is 950. A pair picks one of 10 by 10 smaller cells, and dropping pairs from the end names a larger cell around the same place.
@@ -41,6 +42,25 @@ In `14 BF 49 75 80`, `14` is one of 96 zones. `B` and `F` are the column and row
 | A cell's rough width, and the most that a position can be from its centre | 100 km | 10 km | 1 km | 100 m | 10 m | 1 m |
 
 Either case is read, and spaces are optional, but a space can't split the zone or a pair. This plain form has no check, so a misheard digit, or a pair that's lost from the middle, names another place. So do digits that are written eastings first, as other grids have them: `14 BF 4782 9503` is read as `14 BF 47 82 95 03`.
+
+## Reading the words of a call
+```stet
+reference = gridref.parse_words("Fourteen, Bravo Foxtrot, forty nine, seven five.")
+Console.print("{reference}")  // 14 BF 49 75
+```
+
+The text is in parts, with a comma between them: the zone, the two grid letters, and up to five pairs. One comma or full stop may end it. Words are in either case, and need a space between them. Any number of spaces, tabs and line ends may stand around a word, a comma or the full stop.
+
+| Part | Is said as |
+|-|-|
+| The zone, or a pair | Two digits, as in `zero seven`, or a number from ten to ninety nine, as in `fourteen`, `eighty`, `forty nine` or `forty-nine`. `nine` and `niner` are the same. |
+| The grid letters | Two of the words that `plain_words` writes, or `Alpha` or `Juliet`. |
+
+Anything else is refused, including numerals, `oh` for zero, and the words of the checked form. A `WordsError` has a `problem`, which is `bad_zone`, `bad_letter`, `bad_pair`, or `too_many_pairs` for anything after a fifth pair and its comma. Its `offset` counts the bytes before the first part that's wrong, spaces aside, or is the text's end if a part is missing.
+
+**A last pair of `twenty`, `thirty` and so on up to `ninety` needs a comma or a full stop after it.** `fourteen, Bravo Foxtrot, forty` is refused as a `bad_pair`, since it may be all that was heard of `forty nine`, and `14 BF 40` is some 90 km from `14 BF 49`. Ask for that pair again. Don't add a full stop to get past the refusal, or let a transcriber add one to a call that dropped.
+
+Like the plain form, these words have no check, so `fourteen` heard as `forty` names another place.
 
 ## The checked form
 For calls, a reference can have a check letter after its grid letters and after each pair: `14 BFY 49J 75T 80L`. A pair with its check letter is a group. With this form, a slip is refused or only gives a larger cell. A slip is one wrong character, the two digits of the zone or a pair swapped, up to five characters in a row lost, or one group said twice running.
@@ -69,7 +89,7 @@ match reading.ending {
 
 An offset counts bytes from 0. An ending's is that of the first character that was dropped, spaces aside.
 
-**Words.** `07 XJA 09B` is said as `zero seven, X-ray Juliett Alfa, zero niner Bravo`, with the NATO alphabet, and a comma for each space. Words aren't read back in.
+**Words.** `07 XJA 09B` is said as `zero seven, X-ray Juliett Alfa, zero niner Bravo`, with the NATO alphabet, and a comma for each space. The checked form's words aren't read back in.
 
 ### What can still get through
 A mistake that's worse than a slip can give the wrong place. These are some, with each way of making one counted as equally likely.
@@ -87,7 +107,7 @@ A mistake that's worse than a slip can give the wrong place. These are some, wit
 
 Where it takes a later group to raise the doubt, a call that has none is clean. So have callers give at least one pair, and **if a reading is doubtful and has no pairs, ask again from the start,** as the demo does.
 
-Don't fall back on `parse` or `decode` for a checked call that's refused. With its F lost, `14 BFY` is the plain reference `14 BY`.
+Don't fall back on `parse` or `decode` for a checked call that's refused. With its F lost, `14 BFY` is the plain reference `14 BY`. The same goes for its words and `parse_words`.
 
 ## The projection
 1. The Earth is taken as a sphere inside a tilted cube. The front face's middle is at 30°N 20°E, where grid north is 10° east of true north. cube.stet lists the faces.
@@ -110,6 +130,11 @@ Easting and northing follow the grid, and not the compass. A cell's sides can be
 - A checked reference with one slip or none, in any case and spacing, and cut off anywhere, is refused or read as the caller's own reference, whole or shortened. slips.stet defines a slip.
 - `parse_checked` gives the longest reference whose checked form the text begins with, case and spaces aside, and refuses the text only if there's none. Its endings, refusals and offsets are those described above. It ends without a panic on any text.
 - No text is accepted by both `parse` and `parse_checked`.
+
+**Words**
+- `parse_words` reads what `plain_words` writes as exactly that reference.
+- If `parse_words` reads a text, then that text cut off anywhere is refused or read as the same reference, whole or shortened.
+- `parse_words` ends without a panic on any text.
 
 **The grid**
 - Once a position is projected to a point of the grid, its reference names that point's zone and a cell that contains it. No cell of the grid reaches across a zone edge.
@@ -135,5 +160,6 @@ Tests try both facts at the poles, the 180th meridian and all over the Earth, an
 - Distances and areas on the ground, measured on a sphere for 625 cells of each face at each precision, including those at its corners and edges. Sides are from 0.72 to 1.26 of the rough width, and no corner is over 0.89 of it from the centre.
 - That a position on a zone edge is in the zone to its grid east or north. It's tested along the edges that cross each face's middle.
 - That a plain refusal's offset is at the part that's wrong.
-- The words for both forms.
+- That the words written for both forms are the ones described above.
+- Which other wordings `parse_words` reads, what it reads them as, and its refusals and their offsets. Tests compare it with a plain model that lists every way to say each part.
 - How often the worse mistakes get through. Tests count every way of making each one, in a sample call or in every lettered square.
