@@ -104,8 +104,9 @@ A mistake that's worse than a slip can give the wrong place. These are some, wit
 | The grid letters swapped | 1 in 23, when they're 12 apart, as in `AN` | Doubtful at the first group |
 | The second grid letter swapped with the check letter | 3 in 10 | Doubtful at the first group |
 | The first grid letter said twice | 1 in 25 | Doubtful at the first group |
+| The caller starts again, as in `14 ADD 14 ADD 49A` | 1 in 24 | Doubtful, after a false pair |
 
-Where it takes a later group to raise the doubt, a call that has none is clean. So have callers give at least one pair, and **if a reading is doubtful and has no pairs, ask again from the start,** as the demo does.
+Where it takes a later group to raise the doubt, a call that has none is clean. So have callers give at least one pair, and **if a reading is doubtful and has no pairs, ask again from the start,** as the demo does. A doubtful reading's last pair can be wrong too, and asking again from the offset keeps it.
 
 Don't fall back on `parse` or `decode` for a checked call that's refused. With its F lost, `14 BFY` is the plain reference `14 BY`. The same goes for its words and `parse_words`.
 
@@ -122,12 +123,12 @@ Easting and northing follow the grid, and not the compass. A cell's sides can be
 - A written reference never has an I or an O, and has as many easting digits as northing digits. Parsing it gives back the same zone, letters and digits.
 - `parse` and `decode` read every spelling of a reference as that reference, and refuse all other text. A spelling is in either case, with any spaces that don't split the zone or a pair. grammar.stet defines it.
 - Any spelling that's cut off is refused if it ends before the second letter or inside a pair. Otherwise it's read with the pairs that got through.
-- A refusal asks for the part that comes after the text before its offset, and never for a sixth pair.
+- A refusal's problem fits its offset: it names the zone, letter or pair that's due there, or too many pairs after a fifth. That the offset is at the mistake is only tested.
 - `parse` ends without a panic on any text. `decode` ends too, and has no panics but those of `centre`.
 
 **Checked text**
 - `checked_text` writes the check letters that are described above. Reading that gives back exactly the reference, clean.
-- A checked reference with one slip or none, in any case and spacing, and cut off anywhere, is refused or read as the caller's own reference, whole or shortened. slips.stet defines a slip.
+- A checked reference with one slip or none, in any case and spacing, and cut off anywhere, is refused or read as the caller's own reference, whole or shortened. A slip is just one of the four mistakes listed under "The checked form". Saying the zone and grid letters again isn't one, and can give the wrong place.
 - `parse_checked` gives the longest reference whose checked form the text begins with, case and spaces aside, and refuses the text only if there's none. Its endings, refusals and offsets are those described above. It ends without a panic on any text.
 - No text is accepted by both `parse` and `parse_checked`.
 
@@ -141,7 +142,7 @@ Easting and northing follow the grid, and not the compass. A cell's sides can be
 - Dropping pairs gives the reference that the same position has at the lower precision. Each one makes the cell ten times as wide on the grid, around the same place.
 
 **The arithmetic,** with its rounding
-- Newton's method converges at every point of a face.
+- Decoding's iteration, by Newton's method, converges for every point of the grid.
 
 ### Where the proofs stop
 The prover can't follow `sin`, `cos`, `tan` or `atan2`. So each of these is proved given a fact about them that's only tested.
@@ -153,13 +154,12 @@ The prover can't follow `sin`, `cos`, `tan` or `atan2`. So each of these is prov
 
 Tests try both facts at the poles, the 180th meridian and all over the Earth, and the second up to the edges of each face, where the error stays under a tenth of what's allowed.
 
-**Checked on every call:** a decoded centre encodes to the same reference, and decoding panics if it wouldn't. Given that check, it's proved that a caller's reference, cut off anywhere, can only decode to a place with the same reference as the caller's, at the precision that got through.
+**Checked on every call:** a decoded centre encodes to the same reference, and decoding panics if it wouldn't. Given that check, it's proved that a plain reference that's cut off never sends a team elsewhere. If it decodes at all, it's to a place in the caller's own cell, at the precision that got through.
 
 **Only tested:**
 - That the projection is the one described above. Tests compare it with a plain model in spherical trigonometry, and with fixed references. They cover every lettered square, every zone's corners and both sides of zone edges.
 - Distances and areas on the ground, measured on a sphere for 625 cells of each face at each precision, including those at its corners and edges. Sides are from 0.72 to 1.26 of the rough width, and no corner is over 0.89 of it from the centre.
 - That a position on a zone edge is in the zone to its grid east or north. It's tested along the edges that cross each face's middle.
-- That a plain refusal's offset is at the part that's wrong.
 - That the words written for both forms are the ones described above.
-- Which other wordings `parse_words` reads, what it reads them as, and its refusals and their offsets. Tests compare it with a plain model that lists every way to say each part.
-- How often the worse mistakes get through. Tests count every way of making each one, in a sample call or in every lettered square.
+- What `parse_words` makes of words that `plain_words` doesn't write, such as `forty nine`, and its refusals and their offsets. Tests compare it with a plain model that lists every way to say each part.
+- How often the worse mistakes get through. Tests count every way of making each one, in a sample call or in every lettered square. Starting again has no test, and was counted once, in REVIEWS.md.
