@@ -157,6 +157,7 @@ Tests try both facts at the poles, the 180th meridian and all over the Earth, an
 **Checked on every call:** a decoded centre encodes to the same reference, and decoding panics if it wouldn't. Given that check, it's proved that a plain reference that's cut off never sends a team elsewhere. If it decodes at all, it's to a place in the caller's own cell, at the precision that got through.
 
 **Only tested:**
+- That an app can be released, whichever calls it uses. test/release.sh releases the first example above, an app for each call, and one with them all. slow/release_with_claims.sh releases an app whose own claims rest on the package's.
 - That the projection is the one described above. Tests compare it with a plain model in spherical trigonometry, and with fixed references. They cover every lettered square, every zone's corners and both sides of zone edges.
 - Distances and areas on the ground, measured on a sphere for 625 cells of each face at each precision, including those at its corners and edges. Sides are from 0.72 to 1.26 of the rough width, and no corner is over 0.89 of it from the centre.
 - That a position on a zone edge is in the zone to its grid east or north. It's tested along the edges that cross each face's middle.

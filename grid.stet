@@ -29,8 +29,8 @@ pub fn Cell.contains(self, point: GridPoint) -> Bool {
     and @south <= point.northing < @south + @size
 }
 
-pub spec fn Cell.is_on_its_face(self) -> Bool {
-  0 <= @west < @west + @size <= face_size and 0 <= @south < @south + @size <= face_size
+pub fn Cell.is_on_its_face(self) -> Bool {
+  0 < @size and 0 <= @west <= face_size - @size and 0 <= @south <= face_size - @size
 }
 
 table cell_size(precision: Precision) -> Int {

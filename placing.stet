@@ -49,7 +49,8 @@ fn offset_of(coordinate: F64) -> Offset? {
 
 // Returns the position at the centre of a cell, or none if it wouldn't be found in that cell again.
 pub fn centre_of(cell: Cell) -> Position? {
-  proved require cell.is_on_its_face()
+  // On a pub function, a `proved require` would have to be proved again by each app's release.
+  require cell.is_on_its_face()
 
   claim if result is some(place) {
     point_at(projection.project(place)) is some(point) and cell.contains(point)

@@ -44,7 +44,7 @@ pub fn project(position: Position) -> Projected {
 
 // The inverse of `project`.
 pub fn unproject(point: Projected) -> Position {
-  proved require is_within(point.at, 1.0)
+  require is_within(point.at, 1.0)
 
   claim if comes_back(sighting_at(point)) {
     project(result).face == point.face and is_within(project(result).at - point.at, 2e-13)
@@ -99,7 +99,7 @@ pub spec fn comes_back(sighting: Sighting) -> Bool {
 }
 
 pub fn sighting_at(point: Projected) -> Sighting {
-  proved require is_within(point.at, 1.0)
+  require is_within(point.at, 1.0)
 
   claim never panics
 
