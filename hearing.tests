@@ -41,6 +41,21 @@ test "a group that isn't whole and right is dropped, with all that follow it" {
   expect read(text) == "14 BF 49, doubtful at 11"
 }
 
+test "a call that starts again keeps the pairs before that, and is doubtful at the zone" {
+  expect read("14 ADD 14 ADD 49A 75W") == "14 AD, doubtful at 7"
+  expect read("14add14ad") == "14 AD, doubtful at 5"
+  expect read(each("14 ADD 1 4\ta d", "14 add 14 AD roger")) == "14 AD, doubtful at 7"
+  expect read("14 ABP 49J 75T 14 ABP 49J 75T") == "14 AB 49 75, doubtful at 15"
+  expect read("14 BFY 49J 14 BFY 49J 75T") == "14 BF 49, doubtful at 11"
+}
+
+test "without the second grid letter, what looks like the call's start is a group" {
+  expect read(each("14 ADD 14A", "14 ADD 14 A")) == "14 AD 14, clean"
+  expect read("14 ADD 14A 75W") == "14 AD 14 75, clean"
+  expect read(each("14 ADD 14A roger", "14 ADD 14A E", "14 ADD 14A 14 AD"))
+    == "14 AD 14, doubtful at 11"
+}
+
 test "anything after the fifth group is doubtful" {
   // 00P would be right for a sixth group.
   extra = each("1", "12", "00P", ".")
