@@ -92,6 +92,22 @@ pub proof fn a_slip_is_never_misread(named: Reference, slip: Slip, heard: Str) {
   }
 }
 
+// A caller breaks off a checked reference after any of its marks, and starts again. The new start
+// gets as far as the second grid letter, and anything may follow. If that's read at all, it's as
+// the caller's own reference, whole or shortened.
+pub proof fn a_fresh_start_is_never_misread(named: Reference, broken_at: Int, heard: Str) {
+  spec said = marks_of(gridref.checked_text(named))
+
+  require 1 <= broken_at <= said.size, broken_at + 4 <= marks_of(heard).size
+  require is_heard_of(marks_of(heard)[..broken_at + 4], said[..broken_at] + said[..4])
+
+  claim if gridref.parse_checked(heard) returns reading {
+    reading.reference == named.shortened(reading.reference.precision())
+  }
+
+  checked_grammar.the_written_marks(gridref.checked_text(named), named)
+}
+
 pub proof fn the_plain_words_read_back(named: Reference) {
   claim if gridref.plain_words(named) returns said { gridref.parse_words(said) == named }
 

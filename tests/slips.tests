@@ -76,6 +76,15 @@ test "a group that's lost along with the first check letter doesn't move the nex
   expect reading.reference == parse("01 AA") and reading.ending == :doubtful(7)
 }
 
+test "no fresh start gives another place, wherever the call broke off" (named: Reference) {
+  said = marks_of(named)
+  for broken_at in 0..=said.size {
+    for again in 4..=said.size {
+      expect wrong_place("{said[..broken_at]}{said[..again]}", named) is none
+    }
+  }
+}
+
 // The tests below count the worse mistakes that get through, for the table in README.md.
 
 // `unnoticed` counts the wrong places that are read as clean, and `doubted` the rest.
