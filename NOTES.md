@@ -17,6 +17,7 @@
 10. No text is accepted as both plain and checked.
 11. Reading the words that the package writes for a plain reference gives back exactly that reference.
 12. An app can be released whichever of the package's calls it uses.
+13. A checked call that's broken off anywhere and started again, at least as far as its second grid letter, is refused or gives the caller's own reference, whole or shortened.
 
 ## Other rules
 - A point on an edge belongs to the cell on its grid east or north. To allow for rounding, a point within about 10 nm of a cell's edge counts as on it. Exactly on an edge between two faces, it belongs to the one that cube.stet lists first.

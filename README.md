@@ -79,7 +79,7 @@ match reading.ending {
 2. Start a total with twice the zone's first digit, plus its second, plus five times the first letter, plus seven times the second. The first check letter is the total's remainder on dividing by 24.
 3. Each pair adds to the total twice its first digit, plus its second. Its check letter is the total's remainder on dividing by 11, plus 12 for the second and fourth pairs.
 
-**Reading.** Either case is read, and spaces, tabs and line ends are ignored wherever they fall. Text is refused as `bad_zone`, `bad_letter` or `bad_check_letter` at the first of those that's missing or invalid. If the first check letter doesn't match, it's refused as a `mismatch`, at the zone's offset. Otherwise the reference has every pair before the first group that isn't whole and right, and the ending says what was left over.
+**Reading.** Either case is read, and spaces, tabs and line ends are ignored wherever they fall. Text is refused as `bad_zone`, `bad_letter` or `bad_check_letter` at the first of those that's missing or invalid. If the first check letter doesn't match, it's refused as a `mismatch`, at the zone's offset. Otherwise the reference has every pair before the first group that isn't whole and right, or before a fresh start, and the ending says what was left over.
 
 | Ending | Left over |
 |-|-|
@@ -88,6 +88,8 @@ match reading.ending {
 | `doubtful(offset)` | Anything else. Later groups are dropped, even if they look right. |
 
 An offset counts bytes from 0. An ending's is that of the first character that was dropped, spaces aside.
+
+**A fresh start.** Where a group is due, and the text goes on with the call's own zone and both of its grid letters, the caller has started again. The reading keeps the pairs before that, and is doubtful at the repeated zone. Nothing after it is read, so `14 ADD 14 ADD 49A` is `14 AD`, doubtful at offset 7. A fresh start that drops before its second grid letter can't be told from a group, so `14 ADD 14 A` is `14 AD 14`, clean.
 
 **Words.** `07 XJA 09B` is said as `zero seven, X-ray Juliett Alfa, zero niner Bravo`, with the NATO alphabet, and a comma for each space. The checked form's words aren't read back in.
 
@@ -104,7 +106,7 @@ A mistake that's worse than a slip can give the wrong place. These are some, wit
 | The grid letters swapped | 1 in 23, when they're 12 apart, as in `AN` | Doubtful at the first group |
 | The second grid letter swapped with the check letter | 3 in 10 | Doubtful at the first group |
 | The first grid letter said twice | 1 in 25 | Doubtful at the first group |
-| The caller starts again, as in `14 ADD 14 ADD 49A` | 1 in 24 | Doubtful, after a false pair |
+| A fresh start that drops between its grid letters, as in `14 ADD 14 A` | 1 in 24 | Clean |
 
 Where it takes a later group to raise the doubt, a call that has none is clean. So have callers give at least one pair, and **if a reading is doubtful and has no pairs, ask again from the start,** as the demo does. A doubtful reading's last pair can be wrong too, and asking again from the offset keeps it.
 
@@ -128,8 +130,9 @@ Easting and northing follow the grid, and not the compass. A cell's sides can be
 
 **Checked text**
 - `checked_text` writes the check letters that are described above. Reading that gives back exactly the reference, clean.
-- A checked reference with one slip or none, in any case and spacing, and cut off anywhere, is refused or read as the caller's own reference, whole or shortened. A slip is just one of the four mistakes listed under "The checked form". Saying the zone and grid letters again isn't one, and can give the wrong place.
-- `parse_checked` gives the longest reference whose checked form the text begins with, case and spaces aside, and refuses the text only if there's none. Its endings, refusals and offsets are those described above. It ends without a panic on any text.
+- A checked reference with one slip or none, in any case and spacing, and cut off anywhere, is refused or read as the caller's own reference, whole or shortened. A slip is just one of the four mistakes listed under "The checked form".
+- The same holds for a checked reference that's broken off anywhere and started again, at least as far as its second grid letter, whatever follows that. It doesn't cover a call that has a slip as well, before the fresh start or in it.
+- `parse_checked` gives the longest reference whose checked form the text begins with, case and spaces aside, without reading into a fresh start. It refuses the text only if there's none. Its endings, refusals and offsets are those described above. It ends without a panic on any text.
 - No text is accepted by both `parse` and `parse_checked`.
 
 **Words**
@@ -163,4 +166,4 @@ Tests try both facts at the poles, the 180th meridian and all over the Earth, an
 - That a position on a zone edge is in the zone to its grid east or north. It's tested along the edges that cross each face's middle.
 - That the words written for both forms are the ones described above.
 - What `parse_words` makes of words that `plain_words` doesn't write, such as `forty nine`, and its refusals and their offsets. Tests compare it with a plain model that lists every way to say each part.
-- How often the worse mistakes get through. Tests count every way of making each one, in a sample call or in every lettered square. Starting again has no test, and was counted once, in REVIEWS.md.
+- How often the worse mistakes get through. Tests count every way of making each one, in a sample call or in every lettered square.

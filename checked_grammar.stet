@@ -76,6 +76,17 @@ spec fn has_group(marks: [u8], named: Reference, i: Int) -> Bool {
     and capital(marks[7 + 3 * i]) == check_after(named, i + 1)
 }
 
+// After this many groups, the marks go on with their own zone and grid letters, in either case.
+pub spec fn starts_again(marks: [u8], group_count: Int) -> Bool {
+  at = 5 + 3 * group_count
+  0 <= at <= marks.size - 4 and every i in 0..4 { capital(marks[at + i]) == capital(marks[i]) }
+}
+
+// The marks start with the reference's checked form, and none of its groups is a fresh start.
+pub spec fn bears_out(marks: [u8], named: Reference) -> Bool {
+  begins_with(marks, named) and every i in 0..named.pairs.size { not starts_again(marks, i) }
+}
+
 // A small letter is 32 after its capital.
 pub spec fn capital(byte: u8) -> Int {
   if 97 <= byte <= 122 { byte - 32 } else { byte }

@@ -3,7 +3,7 @@
 pub module
 
 import ./checked
-import ./checked_grammar { begins_with, is_start_of, marks_of, spells_checked }
+import ./checked_grammar { bears_out, is_start_of, marks_of, spells_checked }
 import ./grammar { says }
 import ./grid { GridPoint }
 import ./hearing
@@ -108,15 +108,15 @@ pub fn checked_text(named: Reference) -> Text {
 }
 
 // Reads a checked reference, in either case and with spaces anywhere. It keeps the pairs before the
-// first group that isn't whole and right, and its ending says where to ask again.
+// first group that isn't whole and right, or before a fresh start. Its ending says what's left.
 pub fn parse_checked(text: Str) -> Reading fails CheckedError {
   claim never panics
   claim terminates
 
-  // It gives the longest reference whose checked form the text begins with, or else fails.
-  claim if succeeds { begins_with(marks_of(text), result.reference) }
+  // It gives the longest reference that the text bears out, or else fails.
+  claim if succeeds { bears_out(marks_of(text), result.reference) }
   claim every said: Reference {
-    if begins_with(marks_of(text), said) { succeeds and is_start_of(said, result.reference) }
+    if bears_out(marks_of(text), said) { succeeds and is_start_of(said, result.reference) }
   }
 
   claim if succeeds { hearing.tells_what_is_left(result, text) }

@@ -4,12 +4,14 @@
 
 import ./checked { check_letter }
 import ./checked_grammar {
-  begins_with, check_after, has_zone, is_digit_at, is_letter_at, is_start_of, marks_of, points_at,
+  bears_out, begins_with, check_after, has_zone, is_digit_at, is_letter_at, is_start_of, marks_of,
+  points_at, starts_again,
 }
 import ./parsing { read_letter, read_zone, spaces, two_digits }
 import ./reference { Pair, Reference, max_precision, zone_count }
 
-// `reference` has every pair before the first group that isn't whole and right.
+// `reference` has every pair before the first group that isn't whole and right, or is a fresh
+// start.
 pub data Reading { reference: Reference, ending: Ending }
 
 // Says what was left over: nothing, the digits of an unfinished group, or anything else. The number
@@ -75,9 +77,9 @@ pub spec fn names_the_first_fault(error: CheckedError, text: [u8]) -> Bool {
 pub fn parse(text: Str) -> Reading fails CheckedError {
   claim never panics
   claim terminates
-  claim if succeeds { begins_with(marks_of(text), result.reference) }
+  claim if succeeds { bears_out(marks_of(text), result.reference) }
   claim every said: Reference {
-    if begins_with(marks_of(text), said) { succeeds and is_start_of(said, result.reference) }
+    if bears_out(marks_of(text), said) { succeeds and is_start_of(said, result.reference) }
   }
 
   claim if succeeds { tells_what_is_left(result, text) }
@@ -93,14 +95,15 @@ pub fn parse(text: Str) -> Reading fails CheckedError {
   if check != check_letter(named, 0) { fail refusal(:mismatch, text, 0) }
 
   while named.precision() < max_precision {
-    invariant begins_with(marks, named)
+    invariant bears_out(marks, named)
     decreases max_precision - named.precision()
 
+    if is_fresh_start(marks, named) { break }
     named = with_next_group(named, marks) else break
   }
 
   prove every said: Reference {
-    if begins_with(marks, said) { is_start_of(said, named) }
+    if bears_out(marks, said) { is_start_of(said, named) }
   } by {
     checked_grammar.the_marks_fix_the_reference(marks, said, named)
   }
@@ -115,6 +118,16 @@ pub fn parse(text: Str) -> Reading fails CheckedError {
   }
 
   Reading { reference: named, ending }
+}
+
+// Whether the zone and grid letters are said again after `named`. The zone and the first letter can
+// pass for a group, but a group is never followed by a letter.
+fn is_fresh_start(marks: [u8], named: Reference) -> Bool {
+  require marks_in(named) <= marks.size
+
+  claim result == starts_again(marks, named.pairs.size)
+
+  marks[marks_in(named)..].first_items(4).equals_no_case_ascii(marks[..4])
 }
 
 // Returns none unless the group that follows `named` in the marks is whole and right.

@@ -106,7 +106,16 @@ test message {
   "14 BSY"  => "at offset 0, expected a zone and grid letters that match their check letter"
 }
 
-type Change = space | tab | line_end | lower | digit(reference.Digit) | other(Char) | drop | cut
+type Change =
+  | space
+  | tab
+  | line_end
+  | lower
+  | digit(reference.Digit)
+  | other(Char)
+  | drop
+  | cut
+  | again
 
 test "reading agrees with the plain model, however the text is spaced or damaged" (
   named: Reference,
@@ -124,6 +133,7 @@ test "reading agrees with the plain model, however the text is spaced or damaged
       :other(mark) => parts[at].add("{mark}")
       :drop => parts[at].clear()
       :cut => parts.truncate(at + 1)
+      :again => parts[at].add("{named.shortened(0)}")
     }
 
     text = parts.join("")

@@ -103,6 +103,7 @@ pub fn read_checked(text: Str) -> Text {
   var written = "{marks[..2]} {marks[2..4]}", used = 5
   if not marks.starts_with(checked(written).replace(" ", "")) { return "mismatch at {offsets[0]}" }
   while used < 20 and marks[used..used + 2].parse_digits(10) is not none {
+    if marks[used..].starts_with(marks[..4]) { break }
     longer = "{written} {marks[used..used + 2]}"
     if not marks.starts_with(checked(longer).replace(" ", "")) { break }
     written = longer

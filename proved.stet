@@ -106,6 +106,9 @@ pub proof fn a_fresh_start_is_never_misread(named: Reference, broken_at: Int, he
   }
 
   checked_grammar.the_written_marks(gridref.checked_text(named), named)
+  if gridref.parse_checked(heard) returns reading {
+    slips.a_fresh_start_only_shortens(said, named, broken_at, marks_of(heard), reading.reference)
+  }
 }
 
 pub proof fn the_plain_words_read_back(named: Reference) {

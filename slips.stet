@@ -1,7 +1,7 @@
-// What a slip on the radio is, for claims to use, and why the check letters catch each kind.
+// What a slip on the radio is, for claims to use, and why each kind is caught, as a fresh start is.
 
 import ./checked_grammar {
-  begins_with, capital, check_after, is_start_of, is_letter_at, is_digit_at,
+  bears_out, begins_with, capital, check_after, is_start_of, is_letter_at, is_digit_at,
 }
 import ./reference { Reference }
 
@@ -150,4 +150,27 @@ proof fn repeated_group(said: [u8], named: Reference, at: Int, heard: [u8], foun
   digits_and_letters(said, named)
   digits_and_letters(heard, found)
   same_before(said, named, heard, found, at + 3)
+}
+
+// Where a group is due, the reader sees the fresh start. Anywhere else, it puts a digit in place of
+// a letter.
+pub proof fn a_fresh_start_only_shortens(
+  said: [u8],
+  named: Reference,
+  at: Int,
+  heard: [u8],
+  found: Reference,
+) {
+  require is_call_of(said, named), 1 <= at <= said.size, at + 4 <= heard.size
+  require is_heard_of(heard[..at + 4], said[..at] + said[..4]), bears_out(heard, found)
+
+  claim is_start_of(found, named)
+
+  digits_and_letters(said, named)
+  digits_and_letters(heard, found)
+  prove every i in 0..at { capital(heard[i]) == capital(said[i]) }
+  prove every i in 0..4 { capital(heard[at + i]) == capital(said[i]) }
+  prove at >= 5
+  prove if at % 3 == 2 { checked_grammar.starts_again(heard, (at - 5) / 3) }
+  prove 5 + 3 * found.pairs.size <= at
 }

@@ -168,6 +168,12 @@ test "a first grid letter that's said twice gets through 1 time in 25" {
     == Tally { tried: 55_296, doubted: 2_208 }
 }
 
+test "a fresh start that drops after its first grid letter goes unnoticed 1 time in 24" {
+  expect in_every_square("", said => "{said}{said[..3]}")
+    == Tally { tried: 55_296, unnoticed: 2_304 }
+  expect in_every_square("", said => "{said}{said[..4]}") == Tally { tried: 55_296 }
+}
+
 test "a wrong digit and a wrong check letter in one group get through 1 time in 23" {
   named = parse("14 BF 49 75")
   said = marks_of(named)
