@@ -90,6 +90,7 @@ pub fn centre(named: Reference) -> Position {
   // The prover can't follow `sin`, `cos`, `tan` and `atan2`.
   tested claim has_sound_trigonometry(grid.cell_of(named))
 
+  // This is what `centre_of` requires.
   proof grid.cell_is_on_its_face(named)
 
   // Only faulty trigonometry can fail here, and a panic is better than a team in the wrong place.

@@ -166,10 +166,7 @@ pub proof fn a_fresh_start_only_shortens(
 
   claim is_start_of(found, named)
 
-  digits_and_letters(said, named)
   digits_and_letters(heard, found)
-  prove every i in 0..at { capital(heard[i]) == capital(said[i]) }
-  prove every i in 0..4 { capital(heard[at + i]) == capital(said[i]) }
   prove at >= 5
   prove if at % 3 == 2 { checked_grammar.starts_again(heard, (at - 5) / 3) }
   prove 5 + 3 * found.pairs.size <= at
