@@ -24,3 +24,35 @@ test "the app places what it can, and asks again for the rest" {
     "14 BFY 49J 75T 80L    within 100 m of 56.797023, -5.003187",
   ]
 }
+
+// What the app logs for each thing that it hears in one checked call.
+fn log_of(utterances: [Str]) -> List<Text> {
+  var call = "", entries = List<Text>()
+  for heard in utterances {
+    call.add(heard)
+    (entry, kept) = checked_log_entry(call)
+    entries.push(entry)
+    call.truncate(kept)
+  }
+
+  entries
+}
+
+test "a wrong group that passed its own check isn't kept" {
+  expect log_of(["14 BFY 48H 75T 80L", "14 BFY 49J 75T 80L"]) == [
+    "within 10000 m of 56.702088, -5.032262; doubtful, ask again from the start",
+    "within 100 m of 56.797023, -5.003187",
+  ]
+}
+
+test "nobody is asked for a sixth group" {
+  expect log_of(["14 BFY 49J 75T 80L 23U 74C over"])
+    == ["within 1 m of 56.796848, -5.003502; doubtful, ask again from the start"]
+}
+
+test "a call that's cut off carries on from its unfinished group" {
+  expect log_of(["14 BFY 49J 75T 8", "80L"]) == [
+    "within 1000 m of 56.800528, -5.009030; cut off, ask again from group 3",
+    "within 100 m of 56.797023, -5.003187",
+  ]
+}
