@@ -26,7 +26,7 @@ test "the app places what it can, and asks again for the rest" {
 }
 
 // What the app logs for each thing that it hears in one checked call.
-fn log_of(utterances: [Str]) -> List<Text> {
+fn log_of(utterances: [Text]) -> List<Text> {
   var call = "", entries = List<Text>()
   for heard in utterances {
     call.add(heard)
@@ -55,4 +55,38 @@ test "a call that's cut off carries on from its unfinished group" {
     "within 1000 m of 56.800528, -5.009030; cut off, ask again from group 3",
     "within 100 m of 56.797023, -5.003187",
   ]
+}
+
+// What a caller says when the app logs this, or none if it asks for nothing.
+fn reply_to(entry: Str, said: Str) -> Text? {
+  if not entry.contains("ask again") { return none }
+  (_, group) = entry.cut_text("from group ")
+  number = group?.to_int() else return "{said}"
+  "{said[min(3 + 4 * number, said.size)..]}"
+}
+
+test "a caller who answers what's asked is never stuck, and a doubt ends at their own place" (
+  named: Reference,
+  wrong: gridref.Pair,
+) {
+  said = gridref.checked_text(named)
+  for group in 0..named.precision() {
+    // One group is heard as another that passes its own check, and the line may drop anywhere.
+    var misheard = named.shortened(group + 1)
+    misheard.pairs[group] = wrong
+    start = gridref.checked_text(misheard)
+    whole = "{start}{said[start.size..]}"
+    for size in 0..=whole.size {
+      var utterances: List<Text> = [whole[..size]]
+      for _ in 0..2 {
+        latest = log_of(utterances).last() else panic("each utterance is logged")
+        utterances.push(reply_to(latest, said) else break)
+      }
+
+      entries = log_of(utterances)
+      last = entries[entries.size - 1]
+      expect reply_to(last, said) is none
+      if entries.any(entry => entry.contains("doubtful")) { expect last == whereabouts(named) }
+    }
+  }
 }
