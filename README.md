@@ -70,7 +70,8 @@ reading = gridref.parse_checked("14 BFY 49J 79T 80L")  // 75 was heard as 79.
 Console.print("{reading.reference}")                   // 14 BF 49
 match reading.ending {
   :clean => {}
-  :cut_off(offset) | :doubtful(offset) => Console.print("ask again from offset {offset}")  // 11
+  :cut_off(offset) => Console.print("ask again from offset {offset}")
+  :doubtful(_) => Console.print("ask again from the start")  // This is printed.
 }
 ```
 
@@ -108,7 +109,7 @@ A mistake that's worse than a slip can give the wrong place. These are some, wit
 | The first grid letter said twice | 1 in 25 | Doubtful at the first group |
 | A fresh start that drops between its grid letters, as in `14 ADD 14 A` | 1 in 24 | Clean |
 
-Where it takes a later group to raise the doubt, a call that has none is clean. So have callers give at least one pair, and **if a reading is doubtful and has no pairs, ask again from the start,** as the demo does. A doubtful reading's last pair can be wrong too, and asking again from the offset keeps it.
+Where it takes a later group to raise the doubt, a call that has none is clean. So have callers give at least one pair, and **if a reading is doubtful, ask again from the start, and keep nothing of the call,** as the demo does. Its grid letters or its pairs may be what's wrong, and asking from the offset would keep them. Only a call that's cut off carries on from its offset.
 
 Don't fall back on `parse` or `decode` for a checked call that's refused. With its F lost, `14 BFY` is the plain reference `14 BY`. The same goes for its words and `parse_words`.
 
@@ -166,4 +167,5 @@ Tests try both facts at the poles, the 180th meridian and all over the Earth, an
 - That a position on a zone edge is in the zone to its grid east or north. It's tested along the edges that cross each face's middle.
 - That the words written for both forms are the ones described above.
 - What `parse_words` makes of words that `plain_words` doesn't write, such as `forty nine`, and its refusals and their offsets. Tests compare it with a plain model that lists every way to say each part.
+- That the demo recovers from a wrong group that it doubts, once the caller has answered what it asks.
 - How often the worse mistakes get through. Tests count every way of making each one, in a sample call or in every lettered square.

@@ -15,9 +15,11 @@ fn main() {
     "On the radio, the walker says: {gridref.checked_words(gridref.encode(walker, 3))}."
   )
 
-  // Each time, the walker is asked again for the part that didn't get through.
+  // The walker is asked for the whole call again, or for the rest of one that was cut off.
   var call = ""
-  for heard in ["14 BSY 49J 75T 80L", "14 BFY 94J 75T 80L", "14 BFY 49J 79T 80L", "75T 8", "80L"] {
+  for heard in [
+    "14 BSY 49J 75T 80L", "14 BFY 94J 75T 80L", "14 BFY 49J 79T 80L", "14 BFY 49J 75T 8", "80L",
+  ] {
     call.add(heard)
     (entry, kept) = checked_log_entry(call)
     Console.print("{call.pad_end(20)}  {entry}")
@@ -38,9 +40,8 @@ fn checked_log_entry(call: Str) -> (Text, Int) {
   match reading.ending {
     :clean => (found, call.size)
     :cut_off(offset) => ("{found}; cut off, ask again from group {next_group}", offset)
-    // Until a group bears them out, the grid letters may be what's wrong. See README.md.
-    :doubtful(_) if next_group == 1 => ("{found}; doubtful, ask again from the start", 0)
-    :doubtful(offset) => ("{found}; doubtful, ask again from group {next_group}", offset)
+    // The mistake may be before the offset, in a part that passed its own check.
+    :doubtful(_) => ("{found}; doubtful, ask again from the start", 0)
   }
 }
 

@@ -19,7 +19,7 @@ test "the app places what it can, and asks again for the rest" {
     "14 BFY 94J 75T 80L    within 100000 m of 56.395205, -4.911403; "
       + "doubtful, ask again from the start",
     "14 BFY 49J 79T 80L    within 10000 m of 56.792106, -5.045760; "
-      + "doubtful, ask again from group 2",
+      + "doubtful, ask again from the start",
     "14 BFY 49J 75T 8      within 1000 m of 56.800528, -5.009030; cut off, ask again from group 3",
     "14 BFY 49J 75T 80L    within 100 m of 56.797023, -5.003187",
   ]

@@ -54,7 +54,7 @@ test "nor does one where groups are alike, or add nothing to the total" {
   expect_no_slip_misleads(parse(each("01 AA", "14 BF", "96 ZZ") + pair.repeat(5)))
 }
 
-test "a slip keeps the pairs before it, and the offset is at the group to ask for" (
+test "a slip keeps the pairs before it, and the offset is at the group that has it" (
   named: Reference,
 ) {
   written = checked_text(named)
