@@ -65,6 +65,8 @@ Like the plain form, these words have no check, so `fourteen` heard as `forty` n
 ## The checked form
 For calls, a reference can have a check letter after its grid letters and after each pair: `14 BFY 49J 75T 80L`. A pair with its check letter is a group. With this form, a slip is refused or only gives a larger cell. A slip is one wrong character, the two digits of the zone or a pair swapped, up to five characters in a row lost, or one group said twice running.
 
+**A checked call must be spoken digit by digit,** as `checked_words` writes it: "one two", and never "twelve". 12 and 20 have the same check letters, so "twelve" heard as "twenty", or the reverse, always passes, in the zone or in any pair. `12 BFW 49G 75R`, taken down as `20 BFW 49G 75R`, is clean and 10,400 km out.
+
 ```stet
 reading = gridref.parse_checked("14 BFY 49J 79T 80L")  // 75 was heard as 79.
 Console.print("{reading.reference}")                   // 14 BF 49
@@ -100,6 +102,7 @@ A mistake that's worse than a slip can give the wrong place. These are some, wit
 | Mistake | Gives the wrong place | With the ending |
 |-|-|-|
 | Two wrong digits in one pair | 1 time in 10 | Clean |
+| "Twelve" heard as "twenty", or the reverse, in the zone or a pair | Always | Clean |
 | Two groups in a row lost, before another | 1 in 11 | Clean |
 | Two wrong digits in the zone | 1 in 23 | Nearly always clean |
 | A wrong digit and a wrong check letter in one group | 1 in 23 | Doubtful at the next group |

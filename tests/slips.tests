@@ -200,6 +200,21 @@ test "two groups that are lost together go unnoticed 1 time in 11" {
   expect tally == Tally { tried: 10_000, unnoticed: 900 }
 }
 
+test "twelve heard as twenty always goes unnoticed, and so does the reverse" (named: Reference) {
+  expect parse_checked("20 BFW 49G 75R")
+    == gridref.Reading { reference: parse("20 BF 49 75"), ending: :clean }
+
+  // The zone is part 0, and the grid letters are part 1.
+  (right, wrong) = each(("12", "20"), ("20", "12"))
+  for part in 0..2 + named.precision() {
+    if part == 1 { continue }
+    own = parse(replaced("{named}", 3 * part, 2, right))
+    var tally = Tally {}
+    tally.hear(replaced(marks_of(own), max(3 * part - 1, 0), 2, wrong), own)
+    expect tally == Tally { tried: 1, unnoticed: 1 }
+  }
+}
+
 test "checked text that has lost a letter can pass for a plain reference to another place" {
   named = parse("14 BF")
   heard = replaced(marks_of(named), 3, 1, "")
