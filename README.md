@@ -104,6 +104,7 @@ A mistake that's worse than a slip can give the wrong place. These are some, wit
 | Two wrong digits in one pair | 1 time in 10 | Clean |
 | "Twelve" heard as "twenty", or the reverse, in the zone or a pair | Always | Clean |
 | Two groups in a row lost, before another | 1 in 11 | Clean |
+| Two groups said again, as in `14 BFY 49J 05Q 49J 05Q 80H` | 1 in 11 | Clean, unless that makes over five groups |
 | Two wrong digits in the zone | 1 in 23 | Nearly always clean |
 | A wrong digit and a wrong check letter in one group | 1 in 23 | Doubtful at the next group |
 | Two wrong grid letters | 1 in 23 | Mostly doubtful at the first group, but clean 1 time in 308 overall |
@@ -113,6 +114,8 @@ A mistake that's worse than a slip can give the wrong place. These are some, wit
 | A fresh start that drops between its grid letters, as in `14 ADD 14 A` | 1 in 24 | Clean |
 
 Where it takes a later group to raise the doubt, a call that has none is clean. So have callers give at least one pair, and **if a reading is doubtful, ask again from the start, and keep nothing of the call,** as the demo does. Its grid letters or its pairs may be what's wrong, and asking from the offset would keep them. Only a call that's cut off carries on from its offset.
+
+**A caller who loses their place should give the whole call afresh,** from its zone, and never go back over some of its groups. If the new call follows the old in one text, it's a fresh start, so the reading is doubtful and the app asks once more.
 
 Don't fall back on `parse` or `decode` for a checked call that's refused. With its F lost, `14 BFY` is the plain reference `14 BY`. The same goes for its words and `parse_words`.
 

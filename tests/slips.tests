@@ -200,6 +200,27 @@ test "two groups that are lost together go unnoticed 1 time in 11" {
   expect tally == Tally { tried: 10_000, unnoticed: 900 }
 }
 
+// Tries every first two groups, said again before the pairs in `after`.
+fn two_said_again(after: Str) -> Tally {
+  var tally = Tally {}
+  for first in numbers(0, 99) {
+    for second in numbers(0, 99) {
+      named = parse("14 BF {first} {second} {after}")
+      said = marks_of(named)
+      tally.hear(replaced(said, 5, 0, said[5..11]), named)
+    }
+  }
+
+  tally
+}
+
+test "two groups that are said again get through 1 time in 11, unnoticed in five groups or fewer" {
+  expect parse_checked("14 BFY 49J 05Q 49J 05Q 80H")
+    == gridref.Reading { reference: parse("14 BF 49 05 49 05 80"), ending: :clean }
+  expect two_said_again(each("", "80")) == Tally { tried: 10_000, unnoticed: 909 }
+  expect two_said_again("80 23") == Tally { tried: 10_000, doubted: 909, most_pairs_doubted: 5 }
+}
+
 test "twelve heard as twenty always goes unnoticed, and so does the reverse" (named: Reference) {
   expect parse_checked("20 BFW 49G 75R")
     == gridref.Reading { reference: parse("20 BF 49 75"), ending: :clean }
