@@ -1,8 +1,7 @@
 # Notes
 
 ## Open questions
-- Should words that end in a bare `twenty`, `thirty` and so on up to `ninety` be read? The ticket allows `fourteen, Bravo Foxtrot, forty`, but that's also what's left of `fourteen, Bravo Foxtrot, forty nine` when the line drops, and `14 BF 40` is some 90 km from `14 BF 49`. Rule 6 outranks the ticket, so it's refused for that pair, unless a comma or a full stop follows.
-- Do the transcripts put a full stop at the end of a call that dropped? If so, `forty.` is no safer than `forty`, and should be refused too. Today it's read as 40.
+None.
 
 ## Rules that must always hold
 1. The grid letters never include I or O.

@@ -58,7 +58,7 @@ The text is in parts, with a comma between them: the zone, the two grid letters,
 
 Anything else is refused, including numerals, `oh` for zero, and the words of the checked form. A `WordsError` has a `problem`, which is `bad_zone`, `bad_letter`, `bad_pair`, or `too_many_pairs` for anything after a fifth pair and its comma. Its `offset` counts the bytes before the first part that's wrong, spaces aside, or is the text's end if a part is missing.
 
-**A last pair of `twenty`, `thirty` and so on up to `ninety` needs a comma or a full stop after it.** `fourteen, Bravo Foxtrot, forty` is refused as a `bad_pair`, since it may be all that was heard of `forty nine`, and `14 BF 40` is some 90 km from `14 BF 49`. Ask for that pair again. Don't add a full stop to get past the refusal, or let a transcriber add one to a call that dropped.
+**A last pair of `twenty`, `thirty` and so on up to `ninety` needs a comma or a full stop after it.** `fourteen, Bravo Foxtrot, forty` is refused as a `bad_pair`, since it may be all that was heard of `forty nine`, and `14 BF 40` is some 90 km from `14 BF 49`. Ask for that pair again. `forty.` is read as 40, so don't add a full stop to get past the refusal, or let a transcriber add one to a call that dropped.
 
 Like the plain form, these words have no check, so `fourteen` heard as `forty` names another place.
 
