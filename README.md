@@ -115,7 +115,7 @@ A mistake that's worse than a slip can give the wrong place. These are some, wit
 
 Where it takes a later group to raise the doubt, a call that has none is clean. So have callers give at least one pair, and **if a reading is doubtful, ask again from the start, and keep nothing of the call,** as the demo does. Its grid letters or its pairs may be what's wrong, and asking from the offset would keep them. Only a call that's cut off carries on from its offset.
 
-**A caller who loses their place should give the whole call afresh,** from its zone, and never go back over some of its groups. If the new call follows the old in one text, it's a fresh start, so the reading is doubtful and the app asks once more.
+**A caller who loses their place should give the whole call afresh,** from its zone, and never go back over some of its groups. If the new call follows the old in one text, that's doubtful or refused, so the app asks once more.
 
 Don't fall back on `parse` or `decode` for a checked call that's refused. With its F lost, `14 BFY` is the plain reference `14 BY`. The same goes for its words and `parse_words`.
 
@@ -138,7 +138,7 @@ Easting and northing follow the grid, and not the compass. A cell's sides can be
 **Checked text**
 - `checked_text` writes the check letters that are described above. Reading that gives back exactly the reference, clean.
 - A checked reference with one slip or none, in any case and spacing, and cut off anywhere, is refused or read as the caller's own reference, whole or shortened. A slip is just one of the four mistakes listed under "The checked form".
-- The same holds for a checked reference that's broken off anywhere and started again, at least as far as its second grid letter, whatever follows that. It doesn't cover a call that has a slip as well, before the fresh start or in it.
+- A checked reference that's broken off after any character and started again, at least as far as its second grid letter, is refused or read as the caller's own reference, whole or shortened. Anything may follow that letter. This doesn't cover a call that has a slip as well, before the fresh start or in it.
 - `parse_checked` gives the longest reference whose checked form the text begins with, case and spaces aside, without reading into a fresh start. It refuses the text only if there's none. Its endings, refusals and offsets are those described above. It ends without a panic on any text.
 - No text is accepted by both `parse` and `parse_checked`.
 
