@@ -28,7 +28,7 @@ demo/main.stet shows an app that logs plain and checked calls, and asks again fo
 | `centre(reference)` | Returns the centre of its cell. |
 | `zone_of(place)` | Returns the zone that contains a position. |
 | `"{reference}"` | Writes a reference. Its parts are `zone`, `easting_letter`, `northing_letter` and `pairs`. |
-| `reference.precision()`, `reference.shortened(precision)` | Count its pairs, and drop some from the end. |
+| `reference.precision()`, `reference.shortened(precision)` | Count its pairs, and drop some from the end. Shortening never adds a pair, so a reference that's short enough already comes back as it is. |
 | `checked_text(reference)` | Writes a reference with check letters, for the radio. |
 | `parse_checked(text)` | Returns a `Reading`, which has a `reference` and an `ending`. Fails with a `CheckedError`, which says what's wrong and where. |
 | `plain_words(reference)`, `checked_words(reference)` | Write either form as words to read out. |
@@ -124,6 +124,8 @@ Don't fall back on `parse` or `decode` for a checked call that's refused. With i
 2. A ray from the Earth's centre through the position meets a face. Let `a` and `b` be its angles east and north of that face's middle, in units of 45°.
 3. The easting is `a + a(1 - a²)(0.085 - 0.065b²)`, from -1 to 1, and the northing is the same with `a` and `b` swapped. This keeps cells' areas within 4% of each other. Decoding undoes it by Newton's method.
 4. Each face is 4 by 4 zones, numbered in rows from its south-west corner. Each zone is 24 by 24 lettered squares.
+
+Positions come back in whatever datum they went in with. None is converted.
 
 Easting and northing follow the grid, and not the compass. A cell's sides can be some 30% off its rough width, and it's skewed near the cube's corners, so work out distances and bearings from decoded positions.
 
