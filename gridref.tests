@@ -18,6 +18,20 @@ test "known places keep their references" {
   expect written(-16.8, 180.0) == "42 ET 34 14 99 58 72"        // the 180th meridian
 }
 
+test "latitude 0 and longitude 0 have one reference, whatever their signs" {
+  expect written(each(0.0, -0.0), each(0.0, -0.0)) == "02 EM 68 29 48 97 03"
+}
+
+fn decoded(text: Str) -> Text {
+  place = decode(text)
+  "{place.latitude.to_fixed(6)}, {place.longitude.to_fixed(6)}"
+}
+
+test "the first and the last references keep their positions" {
+  expect decoded("01 AA") == "-6.389577, -22.001535"
+  expect decoded("96 ZZ 99 99 99 99 99") == "-16.891060, 49.303652"
+}
+
 // These were worked out to 50 digits. No other position in quarter degrees is exactly on an edge.
 test "a position exactly on a zone edge is in the zone to its grid east or north" {
   expect written(30.0, 20.0) == "11 AA 00 00 00 00 00"

@@ -49,6 +49,21 @@ test "a call that starts again keeps the pairs before that, and is doubtful at t
   expect read("14 BFY 49J 14 BFY 49J 75T") == "14 BF 49, doubtful at 11"
 }
 
+test "a call that starts again inside a group, or after its fifth, is doubtful there" {
+  expect read("14 BFY 4 14 BFY 49J") == "14 BF, doubtful at 7"
+  expect read("14 BFY 49J 75T 80L 23U 74C 14 BFY") == "14 BF 49 75 80 23 74, doubtful at 27"
+}
+
+test "a call that starts again before its first check letter is refused" {
+  expect read("14 BF 14 BFY 49J") == "bad_check_letter at 6"
+  expect read("1 14 BFY 49J") == "bad_letter at 3"
+}
+
+// README.md warns of this.
+test "an MGRS reference can pass for a checked one" {
+  expect read("30V UM 12345 67890") == "30 VU, doubtful at 7"
+}
+
 test "without the second grid letter, what looks like the call's start is a group" {
   expect read(each("14 ADD 14A", "14 ADD 14 A")) == "14 AD 14, clean"
   expect read("14 ADD 14A 75W") == "14 AD 14 75, clean"

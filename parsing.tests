@@ -39,6 +39,16 @@ test "digits in groups of four are read as pairs, and not as eastings and then n
   expect "{parse("14 BF 4782 9503")}" == "14 BF 47 82 95 03"
 }
 
+// README.md warns of this too.
+test "ordinary text can be a plain reference" {
+  expect "{parse("10 km")}" == "10 KM"
+  expect "{parse("14th 10 30")}" == "14 TH 10 30"
+}
+
+test "a plain call that starts again is refused at its repeated letters" {
+  expect refusal("14 BF 49 14 BF 49") == (:bad_pair, 12)
+}
+
 test "a sixth pair is refused" {
   expect refusal("07 KD 11 22 33 44 55") is none
   expect refusal("07 KD 11 22 33 44 55 66") == (:too_many_pairs, 21)

@@ -87,6 +87,10 @@ test "a pair is two digits, or a number from ten to ninety nine" {
   expect refused("fourteen, Bravo Foxtrot, {pair}{each("", ".", ", ten")}") == (:bad_pair, 25)
 }
 
+test "words that start again are refused at their repeated letters" {
+  expect refused("fourteen, Bravo Foxtrot, fourteen, Bravo Foxtrot") == (:bad_pair, 35)
+}
+
 test "anything after a fifth pair and its comma is too many" {
   five = "ten, Alfa Alfa, eleven, twelve, thirteen, fifteen, sixteen"
   expect refused("{five}, {each("seventeen", "forty", "over", ",", ".")}") == (:too_many_pairs, 60)

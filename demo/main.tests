@@ -57,6 +57,14 @@ test "a call that's cut off carries on from its unfinished group" {
   ]
 }
 
+test "a whole call that follows a cut-off one is doubtful, and is asked for once more" {
+  expect log_of(["14 BFY 49J 75T 8", "14 BFY 49J 75T 80L", "14 BFY 49J 75T 80L"]) == [
+    "within 1000 m of 56.800528, -5.009030; cut off, ask again from group 3",
+    "within 1000 m of 56.800528, -5.009030; doubtful, ask again from the start",
+    "within 100 m of 56.797023, -5.003187",
+  ]
+}
+
 // What a caller says when the app logs this, or none if it asks for nothing.
 fn reply_to(entry: Str, said: Str) -> Text? {
   if not entry.contains("ask again") { return none }
