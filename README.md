@@ -132,7 +132,7 @@ Easting and northing follow the grid, and not the compass. A cell's sides can be
 ## What's proved
 **Plain text**
 - A written reference never has an I or an O, and has as many easting digits as northing digits. Parsing it gives back the same zone, letters and digits.
-- `parse` and `decode` read every spelling of a reference as that reference, and refuse all other text. A spelling is in either case, with any spaces that don't split the zone or a pair. grammar.stet defines it.
+- `parse` and `decode` read every spelling of a reference as that reference, and refuse all other text. A spelling is in either case, with any spaces that don't split the zone or a pair. plain_grammar.stet defines it.
 - Any spelling that's cut off is refused if it ends before the second letter or inside a pair. Otherwise it's read with the pairs that got through.
 - A refusal's problem fits its offset: it names the zone, letter or pair that's due there, or too many pairs after a fifth. That the offset is at the mistake is only tested.
 - `parse` ends without a panic on any text. `decode` ends too, and has no panics but those of `centre`.

@@ -1,6 +1,6 @@
 // The checked form, for claims to use. It shares no code with the writer or the reader.
 
-import ./grammar { is_space }
+import ./plain_grammar { is_space }
 import ./reference { Letter, Reference }
 
 pub spec fn marks_of(text: [u8]) -> [u8] { text.filter(byte => not is_space(byte)) }
@@ -165,7 +165,7 @@ proof fn written_groups(text: [u8], named: Reference, count: Int) {
 
 // A plain reference has a digit, or nothing, where a checked one has its first check letter.
 pub proof fn plain_marks(text: [u8], at: Int, named: Reference, done: Int) {
-  require 0 <= at <= text.size, 0 <= done <= 4, grammar.says_from(text, at, named, done)
+  require 0 <= at <= text.size, 0 <= done <= 4, plain_grammar.says_from(text, at, named, done)
   decreases text.size - at
 
   claim not is_letter_at(marks_of(text[at..]), 4 - done)

@@ -1,4 +1,4 @@
-import ./parsing { parse }
+import ./plain_reader { read_plain }
 
 test "a point's reference spells out its offsets" {
   point = GridPoint { face: :back, easting: 912_345, northing: 2_767_890 }
@@ -23,8 +23,8 @@ test "the last point before a zone edge isn't rounded over it" {
 }
 
 test "each pair makes the cell a tenth as wide" {
-  expect cell_of(parse("37 KD"))
+  expect cell_of(read_plain("37 KD"))
     == Cell { face: :back, west: 900_000, south: 2_700_000, size: 100_000 }
-  expect cell_of(parse("37 KD 16 27"))
+  expect cell_of(read_plain("37 KD 16 27"))
     == Cell { face: :back, west: 912_000, south: 2_767_000, size: 1_000 }
 }

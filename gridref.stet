@@ -4,16 +4,16 @@ pub module
 
 import ./checked
 import ./checked_grammar { bears_out, is_start_of, marks_of, spells_checked }
-import ./grammar { says }
+import ./checked_reader
 import ./grid { GridPoint }
-import ./hearing
-import ./parsing
 import ./placing { has_sound_trigonometry, is_middle }
+import ./plain_grammar { says }
+import ./plain_reader
 import ./position
 import ./projection
 import ./reference
-import ./transcript
 import ./words
+import ./words_reader
 
 pub type Position = position.Position
 pub type Latitude = position.Latitude
@@ -27,15 +27,15 @@ pub type Pair = reference.Pair
 pub type Digit = reference.Digit
 pub type Precision = reference.Precision
 
-pub type ParseError = parsing.ParseError
-pub type ParseProblem = parsing.Problem
+pub type ParseError = plain_reader.ParseError
+pub type ParseProblem = plain_reader.Problem
 
-pub type Reading = hearing.Reading
-pub type Ending = hearing.Ending
-pub type CheckedError = hearing.CheckedError
-pub type CheckedProblem = hearing.Problem
+pub type Reading = checked_reader.Reading
+pub type Ending = checked_reader.Ending
+pub type CheckedError = checked_reader.CheckedError
+pub type CheckedProblem = checked_reader.Problem
 
-pub type WordsError = transcript.WordsError
+pub type WordsError = words_reader.WordsError
 
 // Returns the reference of the cell that contains `place`, with `precision` pairs of digits.
 pub fn encode(place: Position, precision: Precision) -> Reference {
@@ -57,9 +57,9 @@ pub fn parse(text: Str) -> Reference fails ParseError {
 
   // Every spelling of a reference is read as that reference, and any other text is refused.
   claim every named: Reference { says(text, named) == (succeeds and result == named) }
-  claim if fails error { parsing.asks_for_what_is_next(error, text) }
+  claim if fails error { plain_reader.asks_for_what_is_next(error, text) }
 
-  parsing.parse(text)
+  plain_reader.read_plain(text)
 }
 
 // Reads a reference, and returns the centre of the cell that it names. A shortened reference names
@@ -120,10 +120,10 @@ pub fn parse_checked(text: Str) -> Reading fails CheckedError {
     if bears_out(marks_of(text), said) { succeeds and is_start_of(said, result.reference) }
   }
 
-  claim if succeeds { hearing.tells_what_is_left(result, text) }
-  claim if fails error { hearing.names_the_first_fault(error, text) }
+  claim if succeeds { checked_reader.tells_what_is_left(result, text) }
+  claim if fails error { checked_reader.names_the_first_fault(error, text) }
 
-  hearing.parse(text)
+  checked_reader.read_checked(text)
 }
 
 // Writes a reference for a caller to read out, as in "zero seven, X-ray Juliett, zero niner".
@@ -142,7 +142,7 @@ pub fn parse_words(text: Str) -> Reference fails WordsError {
   claim never panics
   claim terminates
 
-  transcript.parse(text)
+  words_reader.read_words(text)
 }
 
 fn locate(place: Position) -> GridPoint {

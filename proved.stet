@@ -1,19 +1,19 @@
 // Laws about the calls that the package's users make. Users can't import this file.
 
 import ./checked_grammar { marks_of }
-import ./grammar { mark_count, says }
 import ./grid
 import ./gridref { Position, Precision, Reference }
 import ./placing { has_sound_trigonometry }
+import ./plain_grammar { mark_count, says }
 import ./position { direction_of }
 import ./reference { spells }
 import ./slips { Slip, can_happen, is_heard_of, slipped }
-import ./transcript
+import ./words_reader
 
 pub proof fn what_is_written_reads_back(named: Reference) {
   claim gridref.parse(named.text()) == named
 
-  grammar.the_written_form_says_it(named.text(), named)
+  plain_grammar.the_written_form_says_it(named.text(), named)
 }
 
 // The written form has one easting digit and one northing digit for each pair.
@@ -35,10 +35,10 @@ pub proof fn cut_off_text_is_never_misread(named: Reference, whole: Str, heard: 
     gridref.parse(heard) == named.shortened(marks / 2 - 2)
   }
 
-  grammar.no_mark_is_skipped(whole, 0, named, 0)
-  if gridref.parse(heard) returns parsed { grammar.no_mark_is_skipped(heard, 0, parsed, 0) }
+  plain_grammar.no_mark_is_skipped(whole, 0, named, 0)
+  if gridref.parse(heard) returns parsed { plain_grammar.no_mark_is_skipped(heard, 0, parsed, 0) }
   if marks >= 4 and marks % 2 == 0 {
-    grammar.a_beginning_says_less(whole, heard, 0, named, named.shortened(marks / 2 - 2), 0)
+    plain_grammar.a_beginning_says_less(whole, heard, 0, named, named.shortened(marks / 2 - 2), 0)
   }
 }
 
@@ -52,8 +52,8 @@ pub proof fn a_cut_off_written_form_is_never_misread(named: Reference, heard: St
     gridref.parse(heard) == named.shortened((heard.size - 5) / 3)
   }
 
-  grammar.the_written_form_says_it(named.text(), named)
-  grammar.written_marks(named.text(), named, heard.size)
+  plain_grammar.the_written_form_says_it(named.text(), named)
+  plain_grammar.written_marks(named.text(), named, heard.size)
   cut_off_text_is_never_misread(named, named.text(), heard)
 }
 
@@ -115,7 +115,7 @@ pub proof fn the_plain_words_read_back(named: Reference) {
   claim if gridref.plain_words(named) returns said { gridref.parse_words(said) == named }
 
   if gridref.plain_words(named) returns said {
-    transcript.what_is_said_reads_back(said, named.text(), named)
+    words_reader.what_is_said_reads_back(said, named.text(), named)
   }
 }
 
@@ -130,7 +130,7 @@ pub proof fn cut_off_words_are_never_misread(whole: Str, heard: Str) {
 
   if gridref.parse_words(whole) returns named {
     if gridref.parse_words(heard) returns short {
-      transcript.a_beginning_reads_as_less(whole, heard, named, short)
+      words_reader.a_beginning_reads_as_less(whole, heard, named, short)
     }
   }
 }
@@ -188,7 +188,7 @@ pub proof fn a_dropped_line_never_sends_a_team_elsewhere(
 
   spec sent = gridref.encode(place, precision)
   cut_off_text_is_never_misread(sent, whole, heard)
-  grammar.no_mark_is_skipped(whole, 0, sent, 0)
+  plain_grammar.no_mark_is_skipped(whole, 0, sent, 0)
   if mark_count(heard) >= 4 {
     shortening_is_encoding_less_precisely(place, precision, mark_count(heard) / 2 - 2)
   }

@@ -1,6 +1,6 @@
 // What happens to the parts of a call when the line drops.
 
-part of transcript
+part of words_reader
 
 pub proof fn a_beginning_reads_as_less(
   whole: [u8],

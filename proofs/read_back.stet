@@ -1,6 +1,6 @@
 // Why the words that are written for a reference are read as that reference.
 
-part of transcript
+part of words_reader
 
 pub proof fn what_is_said_reads_back(text: [u8], written: [u8], named: Reference) {
   require spells(written, named), text == words.said(written)

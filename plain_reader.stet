@@ -1,6 +1,6 @@
-// Reads a reference from text.
+// Reads a plain reference from text, as in "14 BF 49 75".
 
-import ./grammar { mark_count, may_pause, says, says_from }
+import ./plain_grammar { mark_count, may_pause, says, says_from }
 import ./reference { Digit, Letter, Pair, Reference, Zone, max_precision, zone_count }
 
 pub type Problem = bad_zone | bad_letter | bad_pair | too_many_pairs
@@ -34,7 +34,7 @@ pub spec fn asks_for_what_is_next(error: ParseError, text: [u8]) -> Bool {
 
 // Reads a reference, in either case. Spaces are optional, and may go around the zone, each letter
 // and each pair.
-pub fn parse(text: Str) -> Reference fails ParseError {
+pub fn read_plain(text: Str) -> Reference fails ParseError {
   claim never panics
   claim terminates
   claim every named: Reference { says(text, named) == (succeeds and result == named) }
@@ -134,7 +134,7 @@ fn skip_spaces(text: [u8], from: Size) -> Size {
 
 // There's a mark at `at`, or the text has ended.
 spec fn starts_a_mark(text: [u8], at: Int) -> Bool {
-  not (text.get(at) is some(byte) and grammar.is_space(byte))
+  not (text.get(at) is some(byte) and plain_grammar.is_space(byte))
 }
 
 proof fn spaces_say_nothing(text: [u8], from: Int) {

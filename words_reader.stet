@@ -2,7 +2,7 @@
 
 part proofs/parts, proofs/read_back
 
-import ./parsing { Problem, spaces }
+import ./plain_reader { Problem, spaces }
 import ./reference { Digit, Letter, Pair, Reference, Zone, max_precision, spells, zone_count }
 import ./words { digit_for, letter_for, teen_for, tens_for }
 
@@ -39,7 +39,7 @@ spec fn from_part(text: [u8], index: Int) -> [u8] {
   after.trim_start_chars(spaces)
 }
 
-pub fn parse(text: [u8]) -> Reference fails WordsError {
+pub fn read_words(text: [u8]) -> Reference fails WordsError {
   claim never panics
   claim terminates
   claim if succeeds { reads_as(text, result) }

@@ -1,20 +1,22 @@
 fn refusal(text: Str) -> (Problem, Int)? {
-  _ = parse(text) catch error { return (error.problem, error.offset) }
+  _ = read_plain(text) catch error { return (error.problem, error.offset) }
   none
 }
 
 test "a reference is read as its zone, letters and digits" {
   pairs: List<Pair> = [Pair { easting: 1, northing: 6 }, Pair { easting: 0, northing: 9 }]
   expected = Reference { zone: 7, easting_letter: 'K', northing_letter: 'D', pairs }
-  expect parse("07 KD 16 09") == expected
+  expect read_plain("07 KD 16 09") == expected
 }
 
 test "case and spacing don't matter" {
   text = each("07KD1609", "07 kd 16 09", "  07 K d\t16  09\r\n")
-  expect "{parse(text)}" == "07 KD 16 09"
+  expect "{read_plain(text)}" == "07 KD 16 09"
 }
 
-test "what's written is read back" (written: Reference) { expect parse("{written}") == written }
+test "what's written is read back" (written: Reference) {
+  expect read_plain("{written}") == written
+}
 
 test "a zone is two digits, from 01 to 96" {
   expect refusal(each("", "0", "7 KD", "0 7 KD", "00 KD", "97 KD", "-7 KD", "KD")) == (:bad_zone, 0)
@@ -36,13 +38,13 @@ test "digits that aren't in pairs are refused" {
 
 // README.md warns of this.
 test "digits in groups of four are read as pairs, and not as eastings and then northings" {
-  expect "{parse("14 BF 4782 9503")}" == "14 BF 47 82 95 03"
+  expect "{read_plain("14 BF 4782 9503")}" == "14 BF 47 82 95 03"
 }
 
 // README.md warns of this too.
 test "ordinary text can be a plain reference" {
-  expect "{parse("10 km")}" == "10 KM"
-  expect "{parse("14th 10 30")}" == "14 TH 10 30"
+  expect "{read_plain("10 km")}" == "10 KM"
+  expect "{read_plain("14th 10 30")}" == "14 TH 10 30"
 }
 
 test "a plain call that starts again is refused at its repeated letters" {
@@ -69,7 +71,7 @@ test "a refusal says what was expected, and where" {
 test "nothing but spaces is ever skipped" (written: Reference, at: u8, stray: Char) {
   var text = "{written}"
   text.insert(Int(at) % (text.size + 1), "{stray}")
-  parsed = parse(text) catch _ { return }
+  parsed = read_plain(text) catch _ { return }
   expect stray.is_space() and parsed == written
 }
 
@@ -95,7 +97,7 @@ fn respelled(named: Reference, styles: [Style; 8]) -> List<Text> {
 }
 
 test "any mix of case and spacing is read" (named: Reference, styles: [Style; 8], end: Gap) {
-  expect parse(respelled(named, styles).join("") + end.text) == named
+  expect read_plain(respelled(named, styles).join("") + end.text) == named
 }
 
 test "a refusal points at the part that's wrong, however the text is spaced" (
@@ -150,9 +152,9 @@ test "no other separator is read" {
 test "a reference that's cut off keeps its whole pairs, or is refused" {
   heard = "37 KD 16 27 38 49 50".first_bytes(each(0..=20))
   match heard.size {
-    0 | 1 => expect parse(heard) fails ParseError { problem: :bad_zone, .. }
-    2..=4 => expect parse(heard) fails ParseError { problem: :bad_letter, .. }
-    7 | 10 | 13 | 16 | 19 => expect parse(heard) fails ParseError { problem: :bad_pair, .. }
-    else => expect "{parse(heard)}" == heard.trim()
+    0 | 1 => expect read_plain(heard) fails ParseError { problem: :bad_zone, .. }
+    2..=4 => expect read_plain(heard) fails ParseError { problem: :bad_letter, .. }
+    7 | 10 | 13 | 16 | 19 => expect read_plain(heard) fails ParseError { problem: :bad_pair, .. }
+    else => expect "{read_plain(heard)}" == heard.trim()
   }
 }

@@ -7,7 +7,7 @@ import ./checked_grammar {
   bears_out, begins_with, check_after, has_zone, is_digit_at, is_letter_at, is_start_of, marks_of,
   points_at, starts_again,
 }
-import ./parsing { read_letter, read_zone, spaces, two_digits }
+import ./plain_reader { read_letter, read_zone, spaces, two_digits }
 import ./reference { Pair, Reference, max_precision, zone_count }
 
 // `reference` has every pair before the first group that isn't whole and right, or is a fresh
@@ -74,7 +74,7 @@ pub spec fn names_the_first_fault(error: CheckedError, text: [u8]) -> Bool {
   error.problem == :mismatch and points_at(error.offset, text, 0)
 }
 
-pub fn parse(text: Str) -> Reading fails CheckedError {
+pub fn read_checked(text: Str) -> Reading fails CheckedError {
   claim never panics
   claim terminates
   claim if succeeds { bears_out(marks_of(text), result.reference) }

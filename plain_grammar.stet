@@ -1,4 +1,5 @@
-// The ways that a reference may be spelled, for claims to use. It shares no code with the parser.
+// The ways that a plain reference may be spelled, for claims to use. It shares no code with the
+// reader.
 //
 // A mark is a byte that isn't a space. A reference's marks are the two digits of its zone, its two
 // letters in either case, and the two digits of each pair.
