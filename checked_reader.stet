@@ -7,8 +7,8 @@ import ./checked_grammar {
   bears_out, begins_with, check_after, has_zone, is_digit_at, is_letter_at, is_start_of, marks_of,
   points_at, starts_again,
 }
-import ./plain_reader { read_letter, read_zone, spaces, two_digits }
-import ./reference { Pair, Reference, max_precision, zone_count }
+import ./reference { Reference, max_precision, zone_count }
+import ./scanning { scan_letter, scan_pair, scan_zone, spaces }
 
 // `reference` has every pair before the first group that isn't whole and right, or is a fresh
 // start.
@@ -87,10 +87,10 @@ pub fn read_checked(text: Str) -> Reading fails CheckedError {
 
   marks = text.bytes.filter(byte => not spaces.has(byte))
   prove marks == marks_of(text)
-  zone = read_zone(marks, 0) catch _ { fail refusal(:bad_zone, text, 0) }
-  easting_letter = read_letter(marks, 2) catch _ { fail refusal(:bad_letter, text, 2) }
-  northing_letter = read_letter(marks, 3) catch _ { fail refusal(:bad_letter, text, 3) }
-  check = read_letter(marks, 4) catch _ { fail refusal(:bad_check_letter, text, 4) }
+  zone = scan_zone(marks, 0) else fail refusal(:bad_zone, text, 0)
+  easting_letter = scan_letter(marks, 2) else fail refusal(:bad_letter, text, 2)
+  northing_letter = scan_letter(marks, 3) else fail refusal(:bad_letter, text, 3)
+  check = scan_letter(marks, 4) else fail refusal(:bad_check_letter, text, 4)
   var named = Reference { zone, easting_letter, northing_letter, pairs: [] }
   if check != check_letter(named, 0) { fail refusal(:mismatch, text, 0) }
 
@@ -144,9 +144,9 @@ fn with_next_group(named: Reference, marks: [u8]) -> Reference? {
   }
 
   at = marks_in(named)
-  (easting, northing) = try two_digits(marks, at)
-  check = read_letter(marks, at + 2) catch _ { return none }
-  longer = Reference { ..named, pairs: copy named.pairs + [Pair { easting, northing }] }
+  pair = try scan_pair(marks, at)
+  check = try scan_letter(marks, at + 2)
+  longer = Reference { ..named, pairs: copy named.pairs + [pair] }
   proof checked_grammar.later_pairs_change_no_check(named, longer)
   prove every said: Reference {
     if begins_with(marks, said) and said.pairs.size > named.pairs.size {

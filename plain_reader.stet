@@ -1,7 +1,8 @@
 // Reads a plain reference from text, as in "14 BF 49 75".
 
 import ./plain_grammar { mark_count, may_pause, says, says_from }
-import ./reference { Digit, Letter, Pair, Reference, Zone, max_precision, zone_count }
+import ./reference { Letter, Pair, Reference, Zone, max_precision, zone_count }
+import ./scanning { scan_letter, scan_pair, scan_zone, spaces }
 
 pub type Problem = bad_zone | bad_letter | bad_pair | too_many_pairs
 
@@ -49,8 +50,7 @@ pub fn read_plain(text: Str) -> Reference fails ParseError {
   Reference { zone, easting_letter, northing_letter, pairs: read_pairs(text, northing_at + 1) }
 }
 
-// A zone needs both digits, since "7" may be what was heard of "37".
-pub fn read_zone(text: [u8], offset: Size) -> Zone fails ParseError {
+fn read_zone(text: [u8], offset: Size) -> Zone fails ParseError {
   claim every named: Reference {
     if starts_a_mark(text, offset) {
       says_from(text, offset, named, 0)
@@ -58,11 +58,10 @@ pub fn read_zone(text: [u8], offset: Size) -> Zone fails ParseError {
     }
   }
 
-  (tens, units) = two_digits(text, offset) else fail ParseError { problem: :bad_zone, offset }
-  Zone.of(10 * tens + units) else fail ParseError { problem: :bad_zone, offset }
+  scan_zone(text, offset) else fail ParseError { problem: :bad_zone, offset }
 }
 
-pub fn read_letter(text: [u8], offset: Size) -> Letter fails ParseError {
+fn read_letter(text: [u8], offset: Size) -> Letter fails ParseError {
   claim every named: Reference {
     if starts_a_mark(text, offset) {
       says_from(text, offset, named, 2)
@@ -74,8 +73,7 @@ pub fn read_letter(text: [u8], offset: Size) -> Letter fails ParseError {
     }
   }
 
-  byte = text.get(offset) else fail ParseError { problem: :bad_letter, offset }
-  Letter.of(Char(byte.upper_ascii())) else fail ParseError { problem: :bad_letter, offset }
+  scan_letter(text, offset) else fail ParseError { problem: :bad_letter, offset }
 }
 
 // A pair can't be split by a space. If a digit was lost, or the eastings were written first as in
@@ -100,22 +98,12 @@ fn read_pairs(text: [u8], from: Size) -> List<Pair> fails ParseError {
     }
 
     if pairs.size == max_precision { fail ParseError { problem: :too_many_pairs, offset } }
-    (easting, northing) = two_digits(text, offset)
-      else fail ParseError { problem: :bad_pair, offset }
-    pairs.push(Pair { easting, northing })
+    pairs.push(scan_pair(text, offset) else fail ParseError { problem: :bad_pair, offset })
     offset = skip_spaces(text, offset + 2)
   }
 
   pairs
 }
-
-pub fn two_digits(text: [u8], offset: Size) -> (Digit, Digit)? {
-  (try digit_at(text, offset), try digit_at(text, offset + 1))
-}
-
-fn digit_at(text: [u8], offset: Int) -> Digit? { Digit.of(Int(try text.get(offset)) - Int('0')) }
-
-pub const spaces = ascii_set(" \t\r\n")
 
 fn skip_spaces(text: [u8], from: Size) -> Size {
   require from <= text.size

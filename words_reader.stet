@@ -2,8 +2,9 @@
 
 part proofs/parts, proofs/read_back
 
-import ./plain_reader { Problem, spaces }
+import ./plain_reader { Problem }
 import ./reference { Digit, Letter, Pair, Reference, Zone, max_precision, spells, zone_count }
+import ./scanning { spaces }
 import ./words { digit_for, letter_for, teen_for, tens_for }
 
 // `offset` counts the bytes before the first part that's wrong, or all of them if one is missing.
@@ -103,7 +104,7 @@ fn first_pair(rest: [u8]) -> Pair? {
   Pair { easting: number / 10, northing: number % 10 }
 }
 
-const spaces_and_hyphen = ascii_set(" \t\r\n-")
+const spaces_and_hyphen = ascii_set_where(byte => spaces.has(byte) or byte == '-')
 
 // Reads two digits, as in "four nine", or a number from ten up, as in "forty nine" or "forty-nine".
 fn number_in(part: [u8]) -> Int? {
