@@ -10,6 +10,12 @@ import ./checked_grammar {
 import ./reference { Reference, max_precision, zone_count }
 import ./scanning { scan_letter, scan_pair, scan_zone, spaces }
 
+// The zone's two digits and the two grid letters.
+const square_marks = 4
+
+// A pair's two digits and its check letter.
+const group_marks = 3
+
 // `reference` has every pair before the first group that isn't whole and right, or is a fresh
 // start.
 pub data Reading { reference: Reference, ending: Ending }
@@ -85,49 +91,68 @@ pub fn read_checked(text: Str) -> Reading fails CheckedError {
   claim if succeeds { tells_what_is_left(result, text) }
   claim if fails error { names_the_first_fault(error, text) }
 
-  marks = text.bytes.filter(byte => not spaces.has(byte))
-  prove marks == marks_of(text)
+  marks = without_spaces(text)
+  named = with_groups(read_square(marks, text), marks)
+  Reading { reference: named, ending: ending_after(named, marks, text) }
+}
+
+fn without_spaces(text: [u8]) -> List<u8> {
+  claim result == marks_of(text)
+
+  text.filter(byte => not spaces.has(byte))
+}
+
+// Reads the zone, the grid letters and their check letter. `text` gives a refusal its offset.
+fn read_square(marks: [u8], text: [u8]) -> Reference fails CheckedError {
+  proved require marks == marks_of(text)
+
+  claim if succeeds { result.pairs.is_empty() and begins_with(marks, result) }
+  claim every said: Reference {
+    if begins_with(marks, said) { succeeds }
+  }
+
+  claim if fails error { names_the_first_fault(error, text) }
+
   zone = scan_zone(marks, 0) else fail refusal(:bad_zone, text, 0)
   easting_letter = scan_letter(marks, 2) else fail refusal(:bad_letter, text, 2)
   northing_letter = scan_letter(marks, 3) else fail refusal(:bad_letter, text, 3)
   check = scan_letter(marks, 4) else fail refusal(:bad_check_letter, text, 4)
-  var named = Reference { zone, easting_letter, northing_letter, pairs: [] }
-  if check != check_letter(named, 0) { fail refusal(:mismatch, text, 0) }
+  square = Reference { zone, easting_letter, northing_letter, pairs: [] }
+  if check != check_letter(square, 0) { fail refusal(:mismatch, text, 0) }
+  square
+}
 
-  while named.precision() < max_precision {
+// Adds a pair for each group, until one isn't whole and right, or the caller starts again.
+fn with_groups(take square: Reference, marks: [u8]) -> Reference {
+  proved require square.pairs.is_empty() and begins_with(marks, square)
+
+  claim bears_out(marks, result)
+  claim every said: Reference {
+    if bears_out(marks, said) { is_start_of(said, result) }
+  } by {
+    checked_grammar.the_marks_fix_the_reference(marks, said, result)
+  }
+
+  var named = square
+  while named.precision() < max_precision and not is_fresh_start(marks, named) {
     invariant bears_out(marks, named)
     decreases max_precision - named.precision()
 
-    if is_fresh_start(marks, named) { break }
     named = with_next_group(named, marks) else break
   }
 
-  prove every said: Reference {
-    if bears_out(marks, said) { is_start_of(said, named) }
-  } by {
-    checked_grammar.the_marks_fix_the_reference(marks, said, named)
-  }
-
-  used = marks_in(named)
-  ending: Ending = if used == marks.size {
-    :clean
-  } else if named.precision() < max_precision and is_unfinished_group(marks[used..]) {
-    :cut_off(offset_of_mark(text, used))
-  } else {
-    :doubtful(offset_of_mark(text, used))
-  }
-
-  Reading { reference: named, ending }
+  named
 }
 
 // Whether the zone and grid letters are said again after `named`. The zone and the first letter can
 // pass for a group, but a group is never followed by a letter.
 fn is_fresh_start(marks: [u8], named: Reference) -> Bool {
-  require marks_in(named) <= marks.size
+  require marks_used_by(named) <= marks.size
 
   claim result == starts_again(marks, named.pairs.size)
 
-  marks[marks_in(named)..].first_items(4).equals_no_case_ascii(marks[..4])
+  next = marks[marks_used_by(named)..].first_items(square_marks)
+  next.equals_no_case_ascii(marks[..square_marks])
 }
 
 // Returns none unless the group that follows `named` in the marks is whole and right.
@@ -143,7 +168,7 @@ fn with_next_group(named: Reference, marks: [u8]) -> Reference? {
     if result is none and begins_with(marks, said) { said.pairs.size <= named.pairs.size }
   }
 
-  at = marks_in(named)
+  at = marks_used_by(named)
   pair = try scan_pair(marks, at)
   check = try scan_letter(marks, at + 2)
   longer = Reference { ..named, pairs: copy named.pairs + [pair] }
@@ -158,9 +183,25 @@ fn with_next_group(named: Reference, marks: [u8]) -> Reference? {
   if check == check_letter(longer, longer.precision()) { longer } else { none }
 }
 
-fn marks_in(named: Reference) -> Size { 5 + 3 * named.precision() }
+// Says what's left of the marks after `named`, and where that starts in `text`.
+fn ending_after(named: Reference, marks: [u8], text: [u8]) -> Ending {
+  require marks_used_by(named) <= marks.size
+  proved require marks == marks_of(text)
 
-fn is_unfinished_group(marks: [u8]) -> Bool { marks.size <= 2 and marks.all(u8.is_digit) }
+  claim tells_what_is_left(Reading { reference: named, ending: result }, text)
+
+  used = marks_used_by(named)
+  if used == marks.size { return :clean }
+
+  offset = offset_of_mark(text, used)
+  is_cut_off = named.precision() < max_precision and is_unfinished_group(marks[used..])
+  if is_cut_off { :cut_off(offset) } else { :doubtful(offset) }
+}
+
+fn is_unfinished_group(marks: [u8]) -> Bool { marks.size < group_marks and marks.all(u8.is_digit) }
+
+// Counts the square, its check letter and a group for each pair.
+fn marks_used_by(named: Reference) -> Size { square_marks + 1 + group_marks * named.precision() }
 
 fn refusal(problem: Problem, text: [u8], mark: Size) -> CheckedError {
   CheckedError { problem, offset: offset_of_mark(text, mark) }
