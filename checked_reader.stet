@@ -7,7 +7,8 @@ import ./checked_grammar {
   bears_out, begins_with, check_after, has_zone, is_digit_at, is_letter_at, is_start_of, marks_of,
   points_at, starts_again,
 }
-import ./reference { Reference, max_precision, zone_count }
+import ./reference { Reference, max_precision }
+import ./refusals { CheckedError, CheckedProblem }
 import ./scanning { scan_letter, scan_pair, scan_zone, spaces }
 
 // The zone's two digits and the two grid letters.
@@ -23,25 +24,6 @@ pub data Reading { reference: Reference, ending: Ending }
 // Says what was left over: nothing, the digits of an unfinished group, or anything else. The number
 // counts the bytes before the first mark that was dropped.
 pub type Ending = clean | cut_off(Int) | doubtful(Int)
-
-pub type Problem = bad_zone | bad_letter | bad_check_letter | mismatch
-
-// `offset` counts the bytes before the zone or letter that's invalid or missing. For a `mismatch`
-// of the first check letter it's the zone's, since any mark from there on may be the wrong one.
-pub data CheckedError { problem: Problem, offset: Int }
-
-pub CheckedError is Shown {
-  fn text(self) -> Text {
-    expected = match @problem {
-      :bad_zone => "a zone from 01 to {zone_count}"
-      :bad_letter => "a grid letter, which is never I or O"
-      :bad_check_letter => "a check letter, which is never I or O"
-      :mismatch => "a zone and grid letters that match their check letter"
-    }
-
-    "at offset {@offset}, expected {expected}"
-  }
-}
 
 // The ending says what's left after the reference's marks, and where that starts.
 pub spec fn tells_what_is_left(reading: Reading, text: [u8]) -> Bool {
@@ -203,7 +185,7 @@ fn is_unfinished_group(marks: [u8]) -> Bool { marks.size < group_marks and marks
 // Counts the square, its check letter and a group for each pair.
 fn marks_used_by(named: Reference) -> Size { square_marks + 1 + group_marks * named.precision() }
 
-fn refusal(problem: Problem, text: [u8], mark: Size) -> CheckedError {
+fn refusal(problem: CheckedProblem, text: [u8], mark: Size) -> CheckedError {
   CheckedError { problem, offset: offset_of_mark(text, mark) }
 }
 

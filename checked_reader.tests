@@ -109,18 +109,6 @@ test "plain text is refused, for want of a check letter" (named: Reference) {
   expect parse_checked("{named}") fails CheckedError { problem: :bad_check_letter, .. }
 }
 
-fn message(text: Str) -> Text {
-  _ = parse_checked(text) catch error { return "{error}" }
-  ""
-}
-
-test message {
-  " 97 BFY" => "at offset 1, expected a zone from 01 to 96"
-  "14 BOY"  => "at offset 4, expected a grid letter, which is never I or O"
-  "14 BF"   => "at offset 5, expected a check letter, which is never I or O"
-  "14 BSY"  => "at offset 0, expected a zone and grid letters that match their check letter"
-}
-
 type Change =
   | space
   | tab

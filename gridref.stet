@@ -12,6 +12,7 @@ import ./plain_reader
 import ./position
 import ./projection
 import ./reference
+import ./refusals
 import ./words
 import ./words_reader
 
@@ -27,15 +28,15 @@ pub type Pair = reference.Pair
 pub type Digit = reference.Digit
 pub type Precision = reference.Precision
 
-pub type ParseError = plain_reader.ParseError
-pub type ParseProblem = plain_reader.Problem
+pub type ParseError = refusals.ParseError
+pub type ParseProblem = refusals.ParseProblem
 
 pub type Reading = checked_reader.Reading
 pub type Ending = checked_reader.Ending
-pub type CheckedError = checked_reader.CheckedError
-pub type CheckedProblem = checked_reader.Problem
+pub type CheckedError = refusals.CheckedError
+pub type CheckedProblem = refusals.CheckedProblem
 
-pub type WordsError = words_reader.WordsError
+pub type WordsError = refusals.WordsError
 
 // Returns the reference of the cell that contains `place`, with `precision` pairs of digits.
 pub fn encode(place: Position, precision: Precision) -> Reference {

@@ -1,26 +1,9 @@
 // Reads a plain reference from text, as in "14 BF 49 75".
 
 import ./plain_grammar { mark_count, may_pause, says, says_from }
-import ./reference { Letter, Pair, Reference, Zone, max_precision, zone_count }
+import ./reference { Letter, Pair, Reference, Zone, max_precision }
+import ./refusals { ParseError }
 import ./scanning { scan_letter, scan_pair, scan_zone, spaces }
-
-pub type Problem = bad_zone | bad_letter | bad_pair | too_many_pairs
-
-// `offset` counts the bytes before the zone, letter or pair that's wrong or missing.
-pub data ParseError { problem: Problem, offset: Int }
-
-pub ParseError is Shown {
-  fn text(self) -> Text {
-    expected = match @problem {
-      :bad_zone => "a zone from 01 to {zone_count}"
-      :bad_letter => "a grid letter, which is never I or O"
-      :bad_pair => "a pair of digits"
-      :too_many_pairs => "no more than {max_precision} pairs of digits"
-    }
-
-    "at offset {@offset}, expected {expected}"
-  }
-}
 
 // A refusal asks for what comes after the marks that were read. After 14, nothing does.
 pub spec fn asks_for_what_is_next(error: ParseError, text: [u8]) -> Bool {

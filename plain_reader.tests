@@ -1,4 +1,6 @@
-fn refusal(text: Str) -> (Problem, Int)? {
+import ./refusals { ParseProblem }
+
+fn refusal(text: Str) -> (ParseProblem, Int)? {
   _ = read_plain(text) catch error { return (error.problem, error.offset) }
   none
 }
@@ -61,13 +63,6 @@ test "after the fifth pair, a refusal doesn't ask for another" {
   expect refusal("07 KD 11 22 33 44 55 {each("6", "6 6", "over")}") == (:too_many_pairs, 21)
 }
 
-test "a refusal says what was expected, and where" {
-  error = ParseError { problem: :bad_zone, offset: 2 }
-  expect "{error}" == "at offset 2, expected a zone from 01 to 96"
-  expect "{ParseError { problem: :too_many_pairs, offset: 21 }}"
-    == "at offset 21, expected no more than 5 pairs of digits"
-}
-
 test "nothing but spaces is ever skipped" (written: Reference, at: u8, stray: Char) {
   var text = "{written}"
   text.insert(Int(at) % (text.size + 1), "{stray}")
@@ -108,7 +103,7 @@ test "a refusal points at the part that's wrong, however the text is spaced" (
   for i, part in parts {
     var damaged = copy parts
     damaged[i] = "{part[..part.size - 1]}?"
-    problem: Problem = match i {
+    problem: ParseProblem = match i {
       0 => :bad_zone
       1 | 2 => :bad_letter
       else => :bad_pair
@@ -120,7 +115,7 @@ test "a refusal points at the part that's wrong, however the text is spaced" (
 }
 
 // Returns text that gives a refusal what it asks for.
-table remedy(problem: Problem) -> Str {
+table remedy(problem: ParseProblem) -> Str {
   :bad_zone       => "37"
   :bad_letter     => "K"
   :bad_pair       => "16"

@@ -2,26 +2,10 @@
 
 part proofs/parts, proofs/read_back
 
-import ./plain_reader { Problem }
-import ./reference { Digit, Letter, Pair, Reference, Zone, max_precision, spells, zone_count }
+import ./reference { Digit, Letter, Pair, Reference, Zone, max_precision, spells }
+import ./refusals { ParseProblem, WordsError }
 import ./scanning { spaces }
 import ./words { digit_for, letter_for, teen_for, tens_for }
-
-// `offset` counts the bytes before the first part that's wrong, or all of them if one is missing.
-pub data WordsError { problem: Problem, offset: Int }
-
-pub WordsError is Shown {
-  fn text(self) -> Text {
-    expected = match @problem {
-      :bad_zone => "the words for a zone from 01 to {zone_count}"
-      :bad_letter => "the words for two grid letters, which are never India or Oscar"
-      :bad_pair => "the words for a whole pair of digits"
-      :too_many_pairs => "no more than {max_precision} pairs of digits"
-    }
-
-    "at offset {@offset}, expected {expected}"
-  }
-}
 
 // Each part of the text is read as that part of the reference, and there are no more.
 pub spec fn reads_as(text: [u8], named: Reference) -> Bool {
@@ -69,7 +53,7 @@ pub fn read_words(text: [u8]) -> Reference fails WordsError {
 }
 
 // `rest` is the text from the part that's wrong to the end.
-fn refusal(problem: Problem, text: [u8], rest: [u8]) -> WordsError {
+fn refusal(problem: ParseProblem, text: [u8], rest: [u8]) -> WordsError {
   WordsError { problem, offset: text.size - rest.size }
 }
 

@@ -2,7 +2,7 @@ import ./gridref { checked_words, parse_words, plain_words }
 
 fn heard(text: Str) -> Text { "{parse_words(text)}" }
 
-fn refused(text: Str) -> (Problem, Int)? {
+fn refused(text: Str) -> (ParseProblem, Int)? {
   _ = parse_words(text) catch error { return (error.problem, error.offset) }
   none
 }
@@ -129,15 +129,4 @@ test "a last pair that may have lost its units needs a comma or a full stop" {
 test "a last pair that can't go on needs neither" {
   expect heard("fourteen, Bravo Foxtrot, ten") == "14 BF 10"
   expect heard("fourteen, Bravo Foxtrot, four zero") == "14 BF 40"
-}
-
-test "a refusal of words says what was expected, and where" {
-  (problem, expected): (Problem, Str) = each(
-    (:bad_zone, "the words for a zone from 01 to 96"),
-    (:bad_letter, "the words for two grid letters, which are never India or Oscar"),
-    (:bad_pair, "the words for a whole pair of digits"),
-    (:too_many_pairs, "no more than 5 pairs of digits"),
-  )
-
-  expect "{WordsError { problem, offset: 3 }}" == "at offset 3, expected {expected}"
 }
