@@ -2,19 +2,17 @@
 
 import ./checked_grammar { check_after, spells_checked }
 import ./reference {
-  Letter, Precision, Reference, alphabet, digit_byte, letter_count, letter_index,
+  Letter, Precision, Reference, letter_at_index, letter_count, letter_index, push_letter, push_pair,
 }
 
 pub fn format(named: Reference) -> Text {
   claim spells_checked(result, named)
 
   var text = "{named.shortened(0)}"
-  text.push(u8(Int(check_letter(named, 0))))
+  push_letter(edit text, check_letter(named, 0))
   for i, pair in named.pairs {
-    text.push(' ')
-    text.push(digit_byte(pair.easting))
-    text.push(digit_byte(pair.northing))
-    text.push(u8(Int(check_letter(named, i + 1))))
+    push_pair(edit text, pair)
+    push_letter(edit text, check_letter(named, i + 1))
   }
 
   text
@@ -28,10 +26,10 @@ pub fn check_letter(named: Reference, pair_count: Precision) -> Letter {
 
   var total = 2 * (named.zone / 10) + named.zone % 10
   total += 5 * letter_index(named.easting_letter) + 7 * letter_index(named.northing_letter)
-  if pair_count == 0 { return Char(alphabet[total % letter_count]) }
+  if pair_count == 0 { return letter_at_index(total % letter_count) }
 
   for pair in named.pairs[..pair_count] { total += 2 * pair.easting + pair.northing }
 
   // Groups take turns at the two halves of the alphabet, so one that's lost or repeated shows.
-  Char(alphabet[total % 11 + if pair_count % 2 == 0 { 12 } else { 0 }])
+  letter_at_index(total % 11 + if pair_count % 2 == 0 { 12 } else { 0 })
 }

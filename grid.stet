@@ -5,7 +5,7 @@
 
 import ./cube { Face }
 import ./reference {
-  Letter, Pair, Precision, Reference, Zone, alphabet, letter_count, letter_index,
+  Letter, Pair, Precision, Reference, Zone, letter_at_index, letter_count, letter_index,
 }
 
 const zones_across = 4
@@ -90,7 +90,7 @@ fn pair_at(point: GridPoint, precision: Precision) -> Pair {
 fn letter_at(offset: Offset) -> Letter {
   claim letter_index(result) == offset % zone_size / square_size
 
-  Char(alphabet[offset % zone_size / square_size])
+  letter_at_index(offset % zone_size / square_size)
 }
 
 // A zone is one of a face's 4 by 4 squares, and no two of those share a number.

@@ -17,6 +17,15 @@ pub fn letter_index(letter: Letter) -> Int {
   Int(letter) - Int('A') - skipped
 }
 
+// The inverse of `letter_index`.
+pub fn letter_at_index(index: Int) -> Letter {
+  require 0 <= index < letter_count
+
+  claim letter_index(result) == index
+
+  Char(alphabet[index])
+}
+
 pub type Digit = Int where 0 <= it <= 9
 
 // The number of digit pairs. With none a cell is about 100 km across, and with five about 1 m.
@@ -56,18 +65,22 @@ pub fn format(reference: Reference) -> Text {
   text.push(digit_byte(reference.zone / 10))
   text.push(digit_byte(reference.zone % 10))
   text.push(' ')
-  text.push(u8(Int(reference.easting_letter)))
-  text.push(u8(Int(reference.northing_letter)))
-  for pair in reference.pairs {
-    text.push(' ')
-    text.push(digit_byte(pair.easting))
-    text.push(digit_byte(pair.northing))
-  }
-
+  push_letter(edit text, reference.easting_letter)
+  push_letter(edit text, reference.northing_letter)
+  for pair in reference.pairs { push_pair(edit text, pair) }
   text
 }
 
-pub fn digit_byte(digit: Digit) -> u8 { '0' + u8(digit) }
+pub fn push_letter(edit text: Text, letter: Letter) { text.push(u8(Int(letter))) }
+
+// Writes the space before the pair too.
+pub fn push_pair(edit text: Text, pair: Pair) {
+  text.push(' ')
+  text.push(digit_byte(pair.easting))
+  text.push(digit_byte(pair.northing))
+}
+
+fn digit_byte(digit: Digit) -> u8 { '0' + u8(digit) }
 
 // The written form, byte by byte. In ASCII, 48 is the digit 0.
 pub spec fn spells(text: [u8], reference: Reference) -> Bool {

@@ -25,3 +25,9 @@ test "the letters are the capitals other than I and O" {
   expect letters == "ABCDEFGHJKLMNPQRSTUVWXYZ"
   expect letters.size == letter_count
 }
+
+test "letters are numbered from A as 0 to Z as 23, in both directions" {
+  for index, letter in "ABCDEFGHJKLMNPQRSTUVWXYZ".char_list() {
+    expect letter_index(letter) == index and letter_at_index(index) == letter
+  }
+}

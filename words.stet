@@ -1,6 +1,6 @@
 // Says a reference in words, for a caller to read out, and looks up the words that a caller says.
 
-import ./reference { Digit, Letter, alphabet, letter_index }
+import ./reference { Digit, Letter, alphabet, letter_at_index, letter_index }
 
 const digit_words = [
   "zero", "one", "two", "three", "four", "five", "six", "seven", "eight", "niner",
@@ -50,22 +50,22 @@ fn word_for(mark: u8) -> Str {
 
 pub fn digit_for(word: [u8]) -> Digit? {
   if word.equals_no_case_ascii("nine") { return 9 }
-  try position_of(word, digit_words)
+  try index_of(word, digit_words)
 }
 
 // From ten to nineteen.
-pub fn teen_for(word: [u8]) -> Int? { 10 + try position_of(word, teen_words) }
+pub fn teen_for(word: [u8]) -> Int? { 10 + try index_of(word, teen_words) }
 
 // From twenty to ninety.
-pub fn tens_for(word: [u8]) -> Int? { 20 + 10 * try position_of(word, tens_words) }
+pub fn tens_for(word: [u8]) -> Int? { 20 + 10 * try index_of(word, tens_words) }
 
 pub fn letter_for(word: [u8]) -> Letter? {
   if word.equals_no_case_ascii("Alpha") { return 'A' }
   if word.equals_no_case_ascii("Juliet") { return 'J' }
-  Char(alphabet[try position_of(word, letter_words)])
+  letter_at_index(try index_of(word, letter_words))
 }
 
-fn position_of(word: [u8], known: [Str]) -> Int? {
+fn index_of(word: [u8], known: [Str]) -> Int? {
   known.find_where(candidate => word.equals_no_case_ascii(candidate))
 }
 
