@@ -1,5 +1,7 @@
 // Reads a plain reference from text, as in "14 BF 49 75".
 
+part proofs/spaces
+
 import ./plain_grammar { mark_count, may_pause, says, says_from }
 import ./reference { Letter, Pair, Reference, Zone, max_precision }
 import ./refusals { ParseError }
@@ -106,18 +108,4 @@ fn skip_spaces(text: [u8], from: Size) -> Size {
 // There's a mark at `at`, or the text has ended.
 spec fn starts_a_mark(text: [u8], at: Int) -> Bool {
   not (text.get(at) is some(byte) and plain_grammar.is_space(byte))
-}
-
-proof fn spaces_say_nothing(text: [u8], from: Int) {
-  require 0 <= from <= text.size
-  decreases text.size - from
-
-  claim mark_count(text[..text.skip(from, spaces)]) == mark_count(text[..from])
-  claim every named: Reference, done: Int {
-    if may_pause(done) {
-      says_from(text, from, named, done) == says_from(text, text.skip(from, spaces), named, done)
-    }
-  }
-
-  if from < text.size { spaces_say_nothing(text, from + 1) }
 }

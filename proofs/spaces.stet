@@ -1,0 +1,17 @@
+// Why skipping spaces changes nothing that a plain text says.
+
+part of plain_reader
+
+proof fn spaces_say_nothing(text: [u8], from: Int) {
+  require 0 <= from <= text.size
+  decreases text.size - from
+
+  claim mark_count(text[..text.skip(from, spaces)]) == mark_count(text[..from])
+  claim every named: Reference, done: Int {
+    if may_pause(done) {
+      says_from(text, from, named, done) == says_from(text, text.skip(from, spaces), named, done)
+    }
+  }
+
+  if from < text.size { spaces_say_nothing(text, from + 1) }
+}
