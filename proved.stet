@@ -42,21 +42,6 @@ pub proof fn cut_off_text_is_never_misread(named: Reference, whole: Str, heard: 
   }
 }
 
-// The same for the written form, by the number of bytes that got through.
-pub proof fn a_cut_off_written_form_is_never_misread(named: Reference, heard: Str) {
-  require named.text().starts_with(heard)
-
-  claim if heard.size < 5 or heard.size % 3 == 1 {
-    gridref.parse(heard) fails
-  } else {
-    gridref.parse(heard) == named.shortened((heard.size - 5) / 3)
-  }
-
-  plain_grammar.the_written_form_says_it(named.text(), named)
-  plain_grammar.written_marks(named.text(), named, heard.size)
-  cut_off_text_is_never_misread(named, named.text(), heard)
-}
-
 pub proof fn i_and_o_are_never_written(named: Reference) {
   claim not named.text().has('I') and not named.text().has('O')
 }

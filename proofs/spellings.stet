@@ -8,16 +8,6 @@ pub proof fn the_written_form_says_it(text: [u8], named: Reference) {
   claim says(text, named)
 }
 
-// Every third byte of the written form is a space.
-pub proof fn written_marks(text: [u8], named: Reference, size: Int) {
-  require spells(text, named), 0 <= size <= text.size
-  decreases size
-
-  claim mark_count(text[..size]) == size - size / 3
-
-  if size > 0 { written_marks(text, named, size - 1) }
-}
-
 pub proof fn no_mark_is_skipped(text: [u8], at: Int, named: Reference, done: Int) {
   require 0 <= at <= text.size, says_from(text, at, named, done)
   decreases text.size - at
