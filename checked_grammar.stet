@@ -2,10 +2,9 @@
 
 part proofs/groups
 
-import ./plain_grammar { is_space }
+import ./marks { is_space, marks_of }
+import ./plain_grammar
 import ./reference { Letter, Reference }
-
-pub spec fn marks_of(text: [u8]) -> [u8] { text.filter(byte => not is_space(byte)) }
 
 // Letters are numbered from A as 0, skipping I and O. In ASCII, those are 65, 73 and 79.
 spec fn number_of(letter: Letter) -> Int {

@@ -3,9 +3,10 @@
 pub module
 
 import ./checked
-import ./checked_grammar { bears_out, is_start_of, marks_of, spells_checked }
+import ./checked_grammar { bears_out, is_start_of, spells_checked }
 import ./checked_reader
 import ./grid { GridPoint }
+import ./marks { marks_of }
 import ./placing { has_sound_trigonometry, is_middle }
 import ./plain_grammar { says }
 import ./plain_reader

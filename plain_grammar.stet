@@ -1,11 +1,12 @@
 // The ways that a plain reference may be spelled, for claims to use. It shares no code with the
 // reader.
 //
-// A mark is a byte that isn't a space. A reference's marks are the two digits of its zone, its two
-// letters in either case, and the two digits of each pair.
+// A reference's marks are the two digits of its zone, its two letters in either case, and the two
+// digits of each pair.
 
 part proofs/spellings
 
+import ./marks { is_space, marks_of }
 import ./reference { Letter, Reference, spells }
 
 // The text has the reference's marks in order, and otherwise only spaces that split nothing.
@@ -19,17 +20,15 @@ pub spec fn says_from(text: [u8], at: Int, named: Reference, done: Int) -> Bool 
   if is_space(byte) {
     may_pause(done) and says_from(text, at + 1, named, done)
   } else {
-    is_mark(byte, named, done) and says_from(text, at + 1, named, done + 1)
+    fits_at(byte, named, done) and says_from(text, at + 1, named, done + 1)
   }
 }
-
-pub spec fn is_space(byte: u8) -> Bool { byte is ' ' | '\t' | '\r' | '\n' }
 
 // A space may come between the letters, but not between the digits of the zone or of a pair.
 pub spec fn may_pause(done: Int) -> Bool { done % 2 == 0 or done == 3 }
 
-// In ASCII, 48 is the digit 0.
-spec fn is_mark(byte: u8, named: Reference, index: Int) -> Bool {
+// The byte is the reference's mark at this index. In ASCII, 48 is the digit 0.
+spec fn fits_at(byte: u8, named: Reference, index: Int) -> Bool {
   match index {
     0 => byte == 48 + named.zone / 10
     1 => byte == 48 + named.zone % 10
@@ -46,5 +45,3 @@ spec fn is_mark(byte: u8, named: Reference, index: Int) -> Bool {
 spec fn is_either_case(byte: u8, letter: Letter) -> Bool {
   byte == Int(letter) or byte == Int(letter) + 32
 }
-
-pub spec fn mark_count(text: [u8]) -> Int { text.count(byte => not is_space(byte)) }

@@ -2,14 +2,15 @@
 
 part proofs/spaces
 
-import ./plain_grammar { mark_count, may_pause, says, says_from }
+import ./marks { is_space, marks_of }
+import ./plain_grammar { may_pause, says, says_from }
 import ./reference { Letter, Pair, Reference, Zone, max_precision }
 import ./refusals { ParseError }
 import ./scanning { scan_letter, scan_pair, scan_zone, spaces }
 
 // A refusal asks for what comes after the marks that were read. After 14, nothing does.
 pub spec fn asks_for_what_is_next(error: ParseError, text: [u8]) -> Bool {
-  0 <= error.offset <= text.size and match mark_count(text[..error.offset]) {
+  0 <= error.offset <= text.size and match marks_of(text[..error.offset]).size {
     0 => error.problem == :bad_zone
     2 | 3 => error.problem == :bad_letter
     4 | 6 | 8 | 10 | 12 => error.problem == :bad_pair
@@ -70,13 +71,13 @@ fn read_pairs(text: [u8], from: Size) -> List<Pair> fails ParseError {
   }
 
   claim if fails error {
-    if mark_count(text[..from]) == 4 { asks_for_what_is_next(error, text) }
+    if marks_of(text[..from]).size == 4 { asks_for_what_is_next(error, text) }
   }
 
   var pairs = List<Pair>(), offset = skip_spaces(text, from)
   while offset < text.size {
     invariant offset <= text.size and pairs.size <= max_precision and starts_a_mark(text, offset)
-    invariant mark_count(text[..offset]) == mark_count(text[..from]) + 2 * pairs.size
+    invariant marks_of(text[..offset]).size == marks_of(text[..from]).size + 2 * pairs.size
     invariant every named: Reference {
       says_from(text, from, named, 4)
         == (pairs.is_prefix_of(named.pairs) and says_from(text, offset, named, 4 + 2 * pairs.size))
@@ -94,7 +95,7 @@ fn skip_spaces(text: [u8], from: Size) -> Size {
   require from <= text.size
 
   claim starts_a_mark(text, result)
-  claim mark_count(text[..result]) == mark_count(text[..from])
+  claim marks_of(text[..result]).size == marks_of(text[..from]).size
   claim every named: Reference, done: Int {
     if may_pause(done) {
       says_from(text, from, named, done) == says_from(text, result, named, done)
@@ -107,5 +108,5 @@ fn skip_spaces(text: [u8], from: Size) -> Size {
 
 // There's a mark at `at`, or the text has ended.
 spec fn starts_a_mark(text: [u8], at: Int) -> Bool {
-  not (text.get(at) is some(byte) and plain_grammar.is_space(byte))
+  not (text.get(at) is some(byte) and is_space(byte))
 }

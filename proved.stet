@@ -1,10 +1,11 @@
 // Laws about the calls that the package's users make. Users can't import this file.
 
-import ./checked_grammar { marks_of }
+import ./checked_grammar
 import ./grid
 import ./gridref { Position, Precision, Reference }
+import ./marks { marks_of }
 import ./placing { has_sound_trigonometry }
-import ./plain_grammar { mark_count, says }
+import ./plain_grammar { says }
 import ./position { direction_of }
 import ./reference { spells }
 import ./slips { Slip, can_happen, is_heard_of, slipped }
@@ -27,18 +28,18 @@ pub proof fn what_is_shown_is_the_written_form(named: Reference) {
 pub proof fn cut_off_text_is_never_misread(named: Reference, whole: Str, heard: Str) {
   require says(whole, named), whole.starts_with(heard)
 
-  spec marks = mark_count(heard)
+  spec count = marks_of(heard).size
 
-  claim if marks < 4 or marks % 2 == 1 {
+  claim if count < 4 or count % 2 == 1 {
     gridref.parse(heard) fails
   } else {
-    gridref.parse(heard) == named.shortened(marks / 2 - 2)
+    gridref.parse(heard) == named.shortened(count / 2 - 2)
   }
 
   plain_grammar.no_mark_is_skipped(whole, 0, named, 0)
   if gridref.parse(heard) returns parsed { plain_grammar.no_mark_is_skipped(heard, 0, parsed, 0) }
-  if marks >= 4 and marks % 2 == 0 {
-    plain_grammar.a_beginning_says_less(whole, heard, 0, named, named.shortened(marks / 2 - 2), 0)
+  if count >= 4 and count % 2 == 0 {
+    plain_grammar.a_beginning_says_less(whole, heard, 0, named, named.shortened(count / 2 - 2), 0)
   }
 }
 
@@ -165,7 +166,7 @@ pub proof fn a_dropped_line_never_sends_a_team_elsewhere(
   require says(whole, gridref.encode(place, precision)), whole.starts_with(heard)
 
   claim if gridref.decode(heard) returns found {
-    spec got_through = mark_count(heard) / 2 - 2
+    spec got_through = marks_of(heard).size / 2 - 2
     0 <= got_through <= precision
       and gridref.encode(found, got_through) == gridref.encode(place, got_through)
       and gridref.zone_of(found) == gridref.zone_of(place)
@@ -174,8 +175,8 @@ pub proof fn a_dropped_line_never_sends_a_team_elsewhere(
   spec sent = gridref.encode(place, precision)
   cut_off_text_is_never_misread(sent, whole, heard)
   plain_grammar.no_mark_is_skipped(whole, 0, sent, 0)
-  if mark_count(heard) >= 4 {
-    shortening_is_encoding_less_precisely(place, precision, mark_count(heard) / 2 - 2)
+  if marks_of(heard).size >= 4 {
+    shortening_is_encoding_less_precisely(place, precision, marks_of(heard).size / 2 - 2)
   }
 }
 

@@ -24,11 +24,11 @@ pub proof fn what_is_said_reads_back(text: [u8], written: [u8], named: Reference
 // It's digits and grid letters, two at a time, with a space between.
 spec fn has_parts_of_two(written: [u8]) -> Bool {
   written.size % 3 == 2 and every i, byte in written {
-    if i % 3 == 2 { byte == ' ' } else { is_mark(byte) }
+    if i % 3 == 2 { byte == ' ' } else { is_digit_or_grid_letter(byte) }
   }
 }
 
-spec fn is_mark(byte: u8) -> Bool {
+spec fn is_digit_or_grid_letter(byte: u8) -> Bool {
   '0' <= byte <= '9' or ('A' <= byte <= 'Z' and byte is not 'I' | 'O')
 }
 
@@ -96,7 +96,7 @@ proof fn join_first(first: [u8], later: [[u8]]) {
 }
 
 proof fn mark_has_a_word(mark: u8) {
-  require is_mark(mark)
+  require is_digit_or_grid_letter(mark)
 
   claim words.is_plain_word(words.word_of(mark))
 }

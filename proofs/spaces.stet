@@ -6,7 +6,7 @@ proof fn spaces_say_nothing(text: [u8], from: Int) {
   require 0 <= from <= text.size
   decreases text.size - from
 
-  claim mark_count(text[..text.skip(from, spaces)]) == mark_count(text[..from])
+  claim marks_of(text[..text.skip(from, spaces)]).size == marks_of(text[..from]).size
   claim every named: Reference, done: Int {
     if may_pause(done) {
       says_from(text, from, named, done) == says_from(text, text.skip(from, spaces), named, done)

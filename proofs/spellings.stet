@@ -12,7 +12,7 @@ pub proof fn no_mark_is_skipped(text: [u8], at: Int, named: Reference, done: Int
   require 0 <= at <= text.size, says_from(text, at, named, done)
   decreases text.size - at
 
-  claim done + mark_count(text[at..]) == 4 + 2 * named.pairs.size
+  claim done + marks_of(text[at..]).size == 4 + 2 * named.pairs.size
 
   if at < text.size {
     no_mark_is_skipped(text, at + 1, named, if is_space(text[at]) { done } else { done + 1 })
@@ -30,7 +30,7 @@ pub proof fn a_beginning_says_less(
 ) {
   require heard.is_prefix_of(whole), 0 <= at <= heard.size, says_from(whole, at, named, done)
   require short == named.shortened(short.precision())
-  require done + mark_count(heard[at..]) == 4 + 2 * short.pairs.size
+  require done + marks_of(heard[at..]).size == 4 + 2 * short.pairs.size
   decreases heard.size - at
 
   claim says_from(heard, at, short, done)
