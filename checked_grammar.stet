@@ -4,7 +4,7 @@ part proofs/groups
 
 import ./marks { is_space, marks_of }
 import ./plain_grammar
-import ./reference { Letter, Reference }
+import ./reference { Letter, Reference, is_start_of }
 
 // Letters are numbered from A as 0, skipping I and O. In ASCII, those are 65, 73 and 79.
 spec fn number_of(letter: Letter) -> Int {
@@ -91,14 +91,6 @@ pub spec fn bears_out(marks: [u8], named: Reference) -> Bool {
 // A small letter is 32 after its capital.
 pub spec fn capital(byte: u8) -> Int {
   if 97 <= byte <= 122 { byte - 32 } else { byte }
-}
-
-// It's the same reference, whole or shortened.
-pub spec fn is_start_of(short: Reference, long: Reference) -> Bool {
-  short.zone == long.zone
-    and short.easting_letter == long.easting_letter
-    and short.northing_letter == long.northing_letter
-    and short.pairs.is_prefix_of(long.pairs)
 }
 
 // The offset is that of this mark, counting from 0, or the text's end if there's no such mark.

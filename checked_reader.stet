@@ -4,11 +4,10 @@
 
 import ./checked { check_letter }
 import ./checked_grammar {
-  bears_out, begins_with, check_after, has_zone, is_digit_at, is_letter_at, is_start_of, points_at,
-  starts_again,
+  bears_out, begins_with, check_after, has_zone, is_digit_at, is_letter_at, points_at, starts_again,
 }
 import ./marks { marks_of }
-import ./reference { Reference, max_precision }
+import ./reference { Reference, is_start_of, max_precision }
 import ./refusals { CheckedError, CheckedProblem }
 import ./scanning { scan_letter, scan_pair, scan_zone, spaces }
 

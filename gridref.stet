@@ -3,7 +3,7 @@
 pub module
 
 import ./checked
-import ./checked_grammar { bears_out, is_start_of, spells_checked }
+import ./checked_grammar { bears_out, spells_checked }
 import ./checked_reader
 import ./grid { GridPoint }
 import ./marks { marks_of }
@@ -12,7 +12,7 @@ import ./plain_grammar { says }
 import ./plain_reader
 import ./position
 import ./projection
-import ./reference
+import ./reference { is_start_of }
 import ./refusals
 import ./words
 import ./words_reader

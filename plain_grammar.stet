@@ -7,7 +7,7 @@
 part proofs/spellings
 
 import ./marks { is_space, marks_of }
-import ./reference { Letter, Reference, spells }
+import ./reference { Letter, Reference, is_start_of, spells }
 
 // The text has the reference's marks in order, and otherwise only spaces that split nothing.
 pub spec fn says(text: [u8], named: Reference) -> Bool { says_from(text, 0, named, 0) }

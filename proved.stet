@@ -7,7 +7,7 @@ import ./marks { marks_of }
 import ./placing { has_sound_trigonometry }
 import ./plain_grammar { says }
 import ./position { direction_of }
-import ./reference { spells }
+import ./reference { is_start_of, spells }
 import ./slips { Slip, can_happen, is_heard_of, slipped }
 import ./words_reader
 
@@ -33,7 +33,9 @@ pub proof fn cut_off_text_is_never_misread(named: Reference, whole: Str, heard: 
   claim if count < 4 or count % 2 == 1 {
     gridref.parse(heard) fails
   } else {
-    gridref.parse(heard) == named.shortened(count / 2 - 2)
+    gridref.parse(heard) returns short
+      and is_start_of(short, named)
+      and short.precision() == count / 2 - 2
   }
 
   plain_grammar.no_mark_is_skipped(whole, 0, named, 0)
@@ -68,9 +70,7 @@ pub proof fn a_slip_is_never_misread(named: Reference, slip: Slip, heard: Str) {
 
   require can_happen(slip, said), is_heard_of(marks_of(heard), slipped(said, slip))
 
-  claim if gridref.parse_checked(heard) returns reading {
-    reading.reference == named.shortened(reading.reference.precision())
-  }
+  claim if gridref.parse_checked(heard) returns reading { is_start_of(reading.reference, named) }
 
   checked_grammar.the_written_marks(gridref.checked_text(named), named)
   if gridref.parse_checked(heard) returns reading {
@@ -87,9 +87,7 @@ pub proof fn a_fresh_start_is_never_misread(named: Reference, broken_at: Int, he
   require 1 <= broken_at <= said.size, broken_at + 4 <= marks_of(heard).size
   require is_heard_of(marks_of(heard)[..broken_at + 4], said[..broken_at] + said[..4])
 
-  claim if gridref.parse_checked(heard) returns reading {
-    reading.reference == named.shortened(reading.reference.precision())
-  }
+  claim if gridref.parse_checked(heard) returns reading { is_start_of(reading.reference, named) }
 
   checked_grammar.the_written_marks(gridref.checked_text(named), named)
   if gridref.parse_checked(heard) returns reading {
@@ -111,7 +109,7 @@ pub proof fn cut_off_words_are_never_misread(whole: Str, heard: Str) {
   require whole.starts_with(heard)
 
   claim if gridref.parse_words(whole) returns named {
-    if gridref.parse_words(heard) returns short { short == named.shortened(short.precision()) }
+    if gridref.parse_words(heard) returns short { is_start_of(short, named) }
   }
 
   if gridref.parse_words(whole) returns named {

@@ -53,6 +53,14 @@ pub fn Reference.shortened(self, precision: Precision) -> Reference {
   Reference { ..self, pairs: @pairs.first_items(precision) }
 }
 
+// It's the same reference, whole or shortened.
+pub spec fn is_start_of(short: Reference, long: Reference) -> Bool {
+  short.zone == long.zone
+    and short.easting_letter == long.easting_letter
+    and short.northing_letter == long.northing_letter
+    and short.pairs.is_prefix_of(long.pairs)
+}
+
 // Writes the reference in groups of two characters, as in "07 KD 16 27 38".
 pub Reference is Shown {
   fn text(self) -> Text { format(self) }

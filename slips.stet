@@ -2,10 +2,8 @@
 
 part proofs/catching
 
-import ./checked_grammar {
-  bears_out, begins_with, capital, check_after, is_start_of, is_letter_at, is_digit_at,
-}
-import ./reference { Reference }
+import ./checked_grammar { bears_out, begins_with, capital, check_after, is_letter_at, is_digit_at }
+import ./reference { Reference, is_start_of }
 
 // Each case starts with the number of marks before the slip.
 pub spec type Slip = wrong(Int, [u8]) | swapped(Int) | lost(Int, Int) | repeated(Int)

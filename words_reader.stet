@@ -2,7 +2,7 @@
 
 part proofs/parts, proofs/read_back
 
-import ./reference { Digit, Letter, Pair, Reference, Zone, max_precision, spells }
+import ./reference { Digit, Letter, Pair, Reference, Zone, is_start_of, max_precision, spells }
 import ./refusals { ParseProblem, WordsError }
 import ./scanning { spaces }
 import ./words { digit_for, letter_for, teen_for, tens_for }

@@ -10,7 +10,7 @@ pub proof fn a_beginning_reads_as_less(
 ) {
   require heard.is_prefix_of(whole), reads_as(whole, named), reads_as(heard, short)
 
-  claim short == named.shortened(short.precision())
+  claim is_start_of(short, named)
 
   cut_parts(whole, heard, 0)
   cut_parts(whole, heard, 1)

@@ -29,7 +29,7 @@ pub proof fn a_beginning_says_less(
   done: Int,
 ) {
   require heard.is_prefix_of(whole), 0 <= at <= heard.size, says_from(whole, at, named, done)
-  require short == named.shortened(short.precision())
+  require is_start_of(short, named)
   require done + marks_of(heard[at..]).size == 4 + 2 * short.pairs.size
   decreases heard.size - at
 
