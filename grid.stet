@@ -32,6 +32,8 @@ pub fn Cell.contains(self, point: GridPoint) -> Bool {
 }
 
 pub fn Cell.is_on_its_face(self) -> Bool {
+  // A Cell can hold any Ints, so `@west + @size` could overflow. Taking a positive size from
+  // `face_size` can't.
   0 < @size and 0 <= @west <= face_size - @size and 0 <= @south <= face_size - @size
 }
 

@@ -6,7 +6,9 @@ import ./grid { Cell, GridPoint, Offset, face_size }
 import ./position { Position }
 import ./projection { Plane, Projected, is_within }
 
-// A face runs from -1 to 1 in the projection.
+// A face runs from -1 to 1 in the projection. The claims below spell this out as 4,800,000, and the
+// last cell as 9,599,999, since a claim that used the code's constants would share any slip in
+// them.
 const cells_per_unit = F64(face_size) / 2.0
 
 // Rounding can leave a position that's exactly on an edge, as 30°N 20°E is, a few nanometres short
@@ -49,7 +51,9 @@ fn offset_of(coordinate: F64) -> Offset? {
 
 // Returns the position at the centre of a cell, or none if it wouldn't be found in that cell again.
 pub fn centre_of(cell: Cell) -> Position? {
-  // On a pub function, a `proved require` would have to be proved again by each app's release.
+  // On a pub function, a `proved require` would have to be proved again by each app's release, so
+  // this is a plain one. `cell_is_on_its_face`, in proofs/cells.stet, proves that the cell of every
+  // reference meets it.
   require cell.is_on_its_face()
 
   claim if result is some(place) {

@@ -44,6 +44,8 @@ pub fn project(position: Position) -> Projected {
 
 // The inverse of `project`.
 pub fn unproject(point: Projected) -> Position {
+  // As in `placing.centre_of`, this isn't a `proved require`, which each app's release would have
+  // to prove again. `gridref.decode`'s claim that it never panics proves that it's met.
   require is_within(point.at, 1.0)
 
   claim if comes_back(sighting_at(point)) {
@@ -99,6 +101,8 @@ pub spec fn comes_back(sighting: Sighting) -> Bool {
 }
 
 pub fn sighting_at(point: Projected) -> Sighting {
+  // As in `placing.centre_of`, this isn't a `proved require`, which each app's release would have
+  // to prove again. `gridref.decode`'s claim that it never panics proves that it's met.
   require is_within(point.at, 1.0)
 
   claim never panics
