@@ -7,7 +7,7 @@ fn main() {
   Console.print("The walker reads out {gridref.encode(walker, 5)}.")
 
   for heard in ["14 BF 49 75 80 23 74", "14bf497580", "14 BF 49", "14 BF 49 7", "14 BO 49"] {
-    Console.print("{heard.pad_end(20)}  {log_entry(heard)}")
+    Console.print("{heard.pad_end(20)}  {plain_log_entry(heard)}")
   }
 
   Console.print("")
@@ -16,32 +16,46 @@ fn main() {
   )
 
   // The walker is asked for the whole call again, or for the rest of one that was cut off.
-  var call = ""
+  var call = CheckedCall {}
   for heard in [
     "14 BSY 49J 75T 80L", "14 BFY 94J 75T 80L", "14 BFY 49J 79T 80L", "14 BFY 49J 75T 8", "80L",
   ] {
-    call.add(heard)
-    (entry, kept) = checked_log_entry(call)
-    Console.print("{call.pad_end(20)}  {entry}")
-    call.truncate(kept)
+    so_far = call.kept + heard
+    Console.print("{so_far.pad_end(20)}  {call.hear(heard)}")
   }
 }
 
-fn log_entry(heard: Str) -> Text {
+fn plain_log_entry(heard: Str) -> Text {
   reference = gridref.parse(heard) catch error { return "ask again: {error}" }
   whereabouts(reference)
 }
 
-// Also returns how many bytes of the call needn't be said again.
-fn checked_log_entry(call: Str) -> (Text, Int) {
-  reading = gridref.parse_checked(call) catch error { return ("ask again: {error}", 0) }
+// One checked call, which may take the caller several tries. Start a new one for each call.
+type CheckedCall {
+  // The start of the call that needn't be said again.
+  kept: Text = "",
+}
+
+// Takes what the caller has just said. Returns the entry for the log, which says what to ask next.
+fn CheckedCall.hear(edit self, heard: Str) -> Text {
+  @kept.add(heard)
+  reading = gridref.parse_checked(@kept) catch error {
+    @kept.clear()
+    return "ask again: {error}"
+  }
+
   found = whereabouts(reading.reference)
-  next_group = reading.reference.precision() + 1
   match reading.ending {
-    :clean => (found, call.size)
-    :cut_off(offset) => ("{found}; cut off, ask again from group {next_group}", offset)
+    :clean => found
+    :cut_off(offset) => {
+      @kept.truncate(offset)
+      "{found}; cut off, ask again from group {reading.reference.precision() + 1}"
+    }
     // The mistake may be before the offset, in a part that passed its own check.
-    :doubtful(_) => ("{found}; doubtful, ask again from the start", 0)
+    :doubtful(_) => {
+      @kept.clear()
+      "{found}; doubtful, ask again from the start"
+    }
   }
 }
 

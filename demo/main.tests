@@ -27,15 +27,8 @@ test "the app places what it can, and asks again for the rest" {
 
 // What the app logs for each thing that it hears in one checked call.
 fn log_of(utterances: [Text]) -> List<Text> {
-  var call = "", entries = List<Text>()
-  for heard in utterances {
-    call.add(heard)
-    (entry, kept) = checked_log_entry(call)
-    entries.push(entry)
-    call.truncate(kept)
-  }
-
-  entries
+  var call = CheckedCall {}
+  utterances.map(heard => call.hear(heard))
 }
 
 test "a wrong group that passed its own check isn't kept" {
