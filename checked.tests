@@ -1,5 +1,6 @@
+import ./checked_model
+import ./encoding_model
 import ./gridref { Position, checked_text, encode, parse }
-import ./model
 
 test "a position is written with check letters, whole or shortened" {
   ben_nevis = encode(Position(56.79685, -5.00351), 5)
@@ -16,15 +17,15 @@ test "known references keep their check letters" {
 }
 
 test "check letters agree with the plain model" (named: Reference) {
-  expect checked_text(named) == model.checked("{named}")
+  expect checked_text(named) == checked_model.with_checks("{named}")
 }
 
 test "they do so for every lettered square" {
   zone = each(1..=96)
-  for east in model.letters() {
-    for north in model.letters() {
+  for east in encoding_model.letters() {
+    for north in encoding_model.letters() {
       written = "{zone.zero_pad(2)} {east}{north} 49 75"
-      expect checked_text(parse(written)) == model.checked(written)
+      expect checked_text(parse(written)) == checked_model.with_checks(written)
     }
   }
 }

@@ -1,5 +1,5 @@
+import ./checked_model
 import ./gridref { checked_text, parse_checked }
-import ./model
 
 fn read(text: Str) -> Text {
   reading = parse_checked(text) catch error { return "{error.problem} at {error.offset}" }
@@ -140,7 +140,7 @@ test "reading agrees with the plain model, however the text is spaced or damaged
     }
 
     text = parts.join("")
-    expect read(text) == model.read_checked(text)
+    expect read(text) == checked_model.answer(text)
   }
 }
 

@@ -1,6 +1,6 @@
 import random
 import ./cube
-import ./model
+import ./encoding_model
 import ./projection { Plane, Projected }
 
 fn written(latitude: F64, longitude: F64) -> Text { "{encode(Position(latitude, longitude), 5)}" }
@@ -45,9 +45,9 @@ test "a position exactly on a zone edge is in the zone to its grid east or north
 test "encoding agrees with the plain model all over the Earth" {
   var rng = random.new(1)
   for _ in 0..20_000 {
-    place = model.random_position(edit rng)
+    place = encoding_model.random_position(edit rng)
     precision = rng.below(6)
-    expect "{encode(place, precision)}" == model.encode(place, precision)
+    expect "{encode(place, precision)}" == encoding_model.encode(place, precision)
   }
 }
 
@@ -67,14 +67,14 @@ test "a shortened reference gives the centre of its larger cell" {
     ("37 KD 16 27 38 49 50", 912_345.5, 2_767_890.5),
   )
 
-  (face, east, north) = model.project(decode(text))
+  (face, east, north) = encoding_model.project(decode(text))
   expect face == 2 and east.is_near(easting, 1e-6) and north.is_near(northing, 1e-6)
 }
 
 // A millionth of the smallest cell is about a micrometre.
 fn expect_very_centre(text: Str) {
-  (face, east, north) = model.project(decode(text))
-  (named_face, easting, northing) = model.middle(text)
+  (face, east, north) = encoding_model.project(decode(text))
+  (named_face, easting, northing) = encoding_model.middle(text)
   expect face == named_face and (east - easting).hypot(north - northing) < 1e-6
 }
 
@@ -86,13 +86,13 @@ test "it does so all over the Earth, at every precision" {
   precision = each(0..=5)
   var rng = random.new(4)
   for _ in 0..3_000 {
-    expect_very_centre(model.encode(model.random_position(edit rng), precision))
+    expect_very_centre(encoding_model.encode(encoding_model.random_position(edit rng), precision))
   }
 }
 
 test "it does so at the poles and the 180th meridian" {
   place = each(Position(90.0, 0.0), Position(-90.0, 0.0), Position(-16.8, 180.0))
-  expect_very_centre(model.encode(place, each(0..=5)))
+  expect_very_centre(encoding_model.encode(place, each(0..=5)))
 }
 
 test "decoding refuses what parsing does" {
@@ -105,8 +105,8 @@ test "decoding and encoding again gives the same reference" (named: Reference) {
 
 test "every lettered square of every zone decodes to its own centre" {
   zone = each(1..=96)
-  for east in model.letters() {
-    for north in model.letters() {
+  for east in encoding_model.letters() {
+    for north in encoding_model.letters() {
       text = "{zone.zero_pad(2)} {east}{north}"
       expect "{encode(decode(text), 0)}" == text
       expect_very_centre(text)
@@ -119,7 +119,7 @@ test "the cells in each corner of each zone decode to their centres, in that zon
   for (letters, pair) in [("AA", " 00"), ("AZ", " 09"), ("ZA", " 90"), ("ZZ", " 99")] {
     for precision in 0..=5 {
       text = "{zone.zero_pad(2)} {letters}{pair.repeat(precision)}"
-      expect model.encode(decode(text), precision) == text
+      expect encoding_model.encode(decode(text), precision) == text
       expect_very_centre(text)
     }
   }
@@ -132,7 +132,7 @@ fn expect_found(place: Position) {
     found = decode("{named}")
     expect named == encode(place, 5).shortened(precision)
     expect zone_of(found) == zone_of(place)
-    expect model.metres_between(place, found) < (10.0).powi(5 - precision)
+    expect encoding_model.metres_between(place, found) < (10.0).powi(5 - precision)
   }
 }
 
@@ -140,7 +140,7 @@ test "a position is found again to within a cell" (place: Position) { expect_fou
 
 test "so are positions all over the Earth" {
   var rng = random.new(2)
-  for _ in 0..3_000 { expect_found(model.random_position(edit rng)) }
+  for _ in 0..3_000 { expect_found(encoding_model.random_position(edit rng)) }
 }
 
 test "so are the poles, the 180th meridian, and what's next to them" {
@@ -175,7 +175,8 @@ fn encoded_at(face: cube.Face, at: Plane<F64>) -> grid.Cell {
 test "the nearest positions on either side of a zone edge each stay in their own zone" {
   var rng = random.new(3)
   for _ in 0..500 {
-    var inside = model.random_position(edit rng), outside = model.random_position(edit rng)
+    var inside = encoding_model.random_position(edit rng)
+    var outside = encoding_model.random_position(edit rng)
     if zone_of(inside) == zone_of(outside) { continue }
 
     for _ in 0..64 {
@@ -184,7 +185,7 @@ test "the nearest positions on either side of a zone edge each stay in their own
       if zone_of(between) == zone_of(inside) { inside = between } else { outside = between }
     }
 
-    expect model.metres_between(inside, outside) < 1e-8
+    expect encoding_model.metres_between(inside, outside) < 1e-8
     expect_found(inside)
     expect_found(outside)
   }

@@ -1,9 +1,9 @@
 // Measures cells on the ground, to keep the figures in README.md true.
 
 import ./cube { Face }
+import ./encoding_model { metres_between }
 import ./grid { Cell, GridPoint, face_size }
 import ./gridref { Position, Precision, Reference }
-import ./model { metres_between }
 import ./projection { Plane, Projected }
 
 // Cells are at their most distorted at a face's corners and the middles of its edges, and this

@@ -1,4 +1,6 @@
+import random
 import ./gridref { checked_words, parse_words, plain_words }
+import ./words_model { Answer, numbers, squares }
 
 fn heard(text: Str) -> Text { "{parse_words(text)}" }
 
@@ -129,4 +131,82 @@ test "a last pair that may have lost its units needs a comma or a full stop" {
 test "a last pair that can't go on needs neither" {
   expect heard("fourteen, Bravo Foxtrot, ten") == "14 BF 10"
   expect heard("fourteen, Bravo Foxtrot, four zero") == "14 BF 40"
+}
+
+// The tests below compare the reader with its plain model.
+
+fn answer(text: Str) -> Answer {
+  named = parse_words(text) catch error { return :refused(error.problem, error.offset) }
+  :written("{named}")
+}
+
+test "any one or two words are read as the model reads them, in each kind of part" {
+  vocabulary = words_model.vocabulary.words().list()
+  before = each("", "ten, ", "ten, Alfa Alfa, ")
+  after = each("", ", Alfa Alfa", ", ten")
+  for first in vocabulary {
+    var parts: List<Text> = [first]
+    for second in vocabulary { parts.append(["{first} {second}", "{first}-{second}"]) }
+    for part in parts {
+      expect answer(before + part + after) == words_model.answer(before + part + after)
+    }
+  }
+}
+
+// Says the reference in any wording, case and spacing, with a comma or a full stop after.
+fn spoken(named: Reference, edit rng: random.Rng) -> Text {
+  gaps = ["", "", " ", "\t", "\r\n", "  "]
+  written = "{named}"
+  parts = written.words().list()
+  var text = ""
+  for i, marks in parts {
+    ways = (if i == 1 { squares.entry_list() } else { numbers.entry_list() }).filter(
+      way => way.value == marks
+    )
+    said = ways[rng.below(ways.size)].key.replace(" ", gaps[2 + rng.below(4)])
+    text.add(gaps[rng.below(6)])
+    for byte in said.bytes {
+      text.add("{Char(if rng.below(3) == 0 { byte.upper_ascii() } else { byte })}")
+    }
+
+    text.add(gaps[rng.below(6)])
+    text.add(if i == parts.size - 1 and rng.below(2) == 0 { "." } else { "," })
+  }
+
+  text + gaps[rng.below(6)]
+}
+
+test "any mix of wording, case and spacing is read" (named: Reference, seed: u32) {
+  var rng = random.new(seed)
+  expect parse_words(spoken(named, edit rng)) == named
+}
+
+test "words that are cut off anywhere never give another place" (named: Reference, seed: u32) {
+  var rng = random.new(seed)
+  whole = spoken(named, edit rng)
+  for size in 0..=whole.size {
+    expect answer(whole[..size]) == words_model.answer(whole[..size])
+    found = parse_words(whole[..size]) catch _ { continue }
+    expect found == named.shortened(found.precision())
+  }
+}
+
+test "nor does any way of saying a pair, wherever it's cut" {
+  for said, marks in numbers {
+    for size in 0..=said.size {
+      heard = answer("ten, Alfa Alfa, {said[..size]}")
+      if size > 0 and heard is :written(written) { expect written == "10 AA {marks}" }
+    }
+  }
+}
+
+test "damaged words are read or refused as the model says" (named: Reference, seed: u32) {
+  var rng = random.new(seed)
+  whole = spoken(named, edit rng)
+  strays = ["", " ", ",", ".", "-", "r", "ty", "teen", " nine", ", forty", "é", "\u{c}"]
+  for at in 0..=whole.size {
+    resumes = min(at + rng.below(3), whole.size)
+    text = "{whole[..at]}{strays[rng.below(strays.size)]}{whole[resumes..]}"
+    expect answer(text) == words_model.answer(text)
+  }
 }

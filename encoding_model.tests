@@ -1,5 +1,5 @@
-// A plain version of encoding, by spherical trigonometry, and other helpers for tests. It shares no
-// code or constants with the package.
+// A plain model of encoding and of a cell's centre, by spherical trigonometry, with ways to draw
+// positions and to measure between them. It shares no code or constants with the package.
 
 import random
 import ./position { Position }
@@ -62,62 +62,6 @@ fn join(zone_index: Int, letter: Char, digits: [u8]) -> F64 {
 
 pub fn letters() -> List<Char> {
   "ABCDEFGHIJKLMNOPQRSTUVWXYZ".char_list().filter(letter => letter is not 'I' | 'O')
-}
-
-// Adds the check letters to a written reference.
-pub fn checked(written: Str) -> Text {
-  var total = 2 * value(written[0]) + value(written[1])
-  total += 5 * value(written[3]) + 7 * value(written[4])
-  var text = "{written[..5]}{letters()[total % 24]}"
-  for i, pair in written[5..].words().list() {
-    total += 2 * value(pair[0]) + value(pair[1])
-    text.add(" {pair}{letters()[total % 11 + [0, 12, 0, 12, 0][i]]}")
-  }
-
-  text
-}
-
-// Describes how checked text should be read, as "REFERENCE, ENDING at OFFSET" or "PROBLEM at
-// OFFSET".
-pub fn read_checked(text: Str) -> Text {
-  var marks = "", offsets = List<Int>()
-  for offset, byte in text.bytes {
-    if " \t\r\n".has(byte) { continue }
-    marks.push(if byte < 128 { byte.upper_ascii() } else { '?' })
-    offsets.push(offset)
-  }
-
-  // What's missing is at the end.
-  marks_end = marks.size
-  marks.add("?????")
-  offsets.grow_by(5, text.size)
-
-  if not (marks[..2].parse_digits(10) is some(zone) and 1 <= zone <= 96) {
-    return "bad_zone at {offsets[0]}"
-  }
-
-  for (i, problem) in [(2, "bad_letter"), (3, "bad_letter"), (4, "bad_check_letter")] {
-    if not letters().has(Char(marks[i])) { return "{problem} at {offsets[i]}" }
-  }
-
-  var written = "{marks[..2]} {marks[2..4]}", used = 5
-  if not marks.starts_with(checked(written).replace(" ", "")) { return "mismatch at {offsets[0]}" }
-  while used < 20 and marks[used..used + 2].parse_digits(10) is not none {
-    if marks[used..].starts_with(marks[..4]) { break }
-    longer = "{written} {marks[used..used + 2]}"
-    if not marks.starts_with(checked(longer).replace(" ", "")) { break }
-    written = longer
-    used += 3
-  }
-
-  left = marks[used..marks_end]
-  if left.is_empty() { return "{written}, clean" }
-  is_cut_off = used < 20 and left.size <= 2 and left.parse_digits(10) is not none
-  "{written}, {if is_cut_off { "cut_off" } else { "doubtful" }} at {offsets[used]}"
-}
-
-fn value(mark: u8) -> Int {
-  "0123456789".find(mark) else letters().find(Char(mark)) else panic("it's a digit or a letter")
 }
 
 const earth_radius = 6_371_000.0
