@@ -1,9 +1,4 @@
-import ./refusals { ParseProblem }
-
-fn refusal(text: Str) -> (ParseProblem, Int)? {
-  _ = read_plain(text) catch error { return (error.problem, error.offset) }
-  none
-}
+import ./refusals { ParseProblem, refusal_by }
 
 test "a reference is read as its zone, letters and digits" {
   pairs: List<Pair> = [Pair { easting: 1, northing: 6 }, Pair { easting: 0, northing: 9 }]
@@ -21,21 +16,23 @@ test "what's written is read back" (written: Reference) {
 }
 
 test "a zone is two digits, from 01 to 96" {
-  expect refusal(each("", "0", "7 KD", "0 7 KD", "00 KD", "97 KD", "-7 KD", "KD")) == (:bad_zone, 0)
-  expect refusal(each("01 AA", "96 ZZ")) is none
+  expect refusal_by(read_plain, each("", "0", "7 KD", "0 7 KD", "00 KD", "97 KD", "-7 KD", "KD"))
+    == (:bad_zone, 0)
+  expect refusal_by(read_plain, each("01 AA", "96 ZZ")) is none
 }
 
 test "both letters are needed, and neither is I or O" {
   letter = each("I", "O", "i", "o", "1", "@", "[", "é", "")
-  expect refusal("07 {letter}") == (:bad_letter, 3)
-  expect refusal("07 K{letter}") == (:bad_letter, 4)
+  expect refusal_by(read_plain, "07 {letter}") == (:bad_letter, 3)
+  expect refusal_by(read_plain, "07 K{letter}") == (:bad_letter, 4)
 }
 
 test "digits that aren't in pairs are refused" {
-  expect refusal("07 KD 16 2") == (:bad_pair, 9)
-  expect refusal("07 KD 16 2 3 49") == (:bad_pair, 9)
-  expect refusal("07 KD 123 678") == (:bad_pair, 8)
-  expect refusal(each("07 KD 1O", "07 KD /1", "07 KD 1:", "07 KD x")) == (:bad_pair, 6)
+  expect refusal_by(read_plain, "07 KD 16 2") == (:bad_pair, 9)
+  expect refusal_by(read_plain, "07 KD 16 2 3 49") == (:bad_pair, 9)
+  expect refusal_by(read_plain, "07 KD 123 678") == (:bad_pair, 8)
+  expect refusal_by(read_plain, each("07 KD 1O", "07 KD /1", "07 KD 1:", "07 KD x"))
+    == (:bad_pair, 6)
 }
 
 // README.md warns of this.
@@ -50,17 +47,18 @@ test "ordinary text can be a plain reference" {
 }
 
 test "a plain call that starts again is refused at its repeated letters" {
-  expect refusal("14 BF 49 14 BF 49") == (:bad_pair, 12)
+  expect refusal_by(read_plain, "14 BF 49 14 BF 49") == (:bad_pair, 12)
 }
 
 test "a sixth pair is refused" {
-  expect refusal("07 KD 11 22 33 44 55") is none
-  expect refusal("07 KD 11 22 33 44 55 66") == (:too_many_pairs, 21)
+  expect refusal_by(read_plain, "07 KD 11 22 33 44 55") is none
+  expect refusal_by(read_plain, "07 KD 11 22 33 44 55 66") == (:too_many_pairs, 21)
 }
 
 test "after the fifth pair, a refusal doesn't ask for another" {
-  expect refusal("07 KD 11 22 33 44 55.") == (:too_many_pairs, 20)
-  expect refusal("07 KD 11 22 33 44 55 {each("6", "6 6", "over")}") == (:too_many_pairs, 21)
+  expect refusal_by(read_plain, "07 KD 11 22 33 44 55.") == (:too_many_pairs, 20)
+  expect refusal_by(read_plain, "07 KD 11 22 33 44 55 {each("6", "6 6", "over")}")
+    == (:too_many_pairs, 21)
 }
 
 test "nothing but spaces is ever skipped" (written: Reference, at: u8, stray: Char) {
@@ -110,7 +108,7 @@ test "a refusal points at the part that's wrong, however the text is spaced" (
     }
 
     offset = parts[..=i].join("").size - part.trim().size
-    expect refusal(damaged.join("")) == (problem, offset)
+    expect refusal_by(read_plain, damaged.join("")) == (problem, offset)
   }
 }
 
@@ -131,17 +129,19 @@ test "giving a refusal what it asks for always gets past it" (
   for count in 0..=parts.size {
     for ending in ["", "{stray}", " {stray}", "6", " 66", " 6{stray}"] {
       text = parts[..count].join("") + ending
-      (problem, offset) = refusal(text) else continue
+      (problem, offset) = refusal_by(read_plain, text) else continue
       mended = text[..offset] + remedy(problem)
-      if refusal(mended) is some((_, next_offset)) { expect next_offset == mended.size > offset }
+      if refusal_by(read_plain, mended) is some((_, next_offset)) {
+        expect next_offset == mended.size > offset
+      }
     }
   }
 }
 
 test "no other separator is read" {
   separator = each("-", ",", ".", "/", "\u{0}", "\u{b}", "\u{c}", "\u{a0}", "\u{2003}")
-  expect refusal("07{separator}KD") == (:bad_letter, 2)
-  expect refusal("07 KD 16{separator}27") == (:bad_pair, 8)
+  expect refusal_by(read_plain, "07{separator}KD") == (:bad_letter, 2)
+  expect refusal_by(read_plain, "07 KD 16{separator}27") == (:bad_pair, 8)
 }
 
 test "a reference that's cut off keeps its whole pairs, or is refused" {

@@ -1,4 +1,16 @@
-import ./gridref { parse_checked }
+import ./gridref { Reference, parse_checked }
+
+// Returns the problem and offset with which a reader of plain text or of words refuses `text`.
+pub fn refusal_by(
+  reader: fn(Str) -> Reference fails ParseError | WordsError,
+  text: Str,
+) -> (ParseProblem, Int)? {
+  _ = reader(text) catch ParseError { problem, offset } | WordsError { problem, offset } {
+    return (problem, offset)
+  }
+
+  none
+}
 
 test "a refusal of plain text says what was expected, and where" {
   (problem, offset, expected): (ParseProblem, Int, Str) = each(

@@ -1,13 +1,9 @@
 import random
 import ./gridref { checked_words, parse_words, plain_words }
+import ./refusals { refusal_by }
 import ./words_model { Answer, numbers, squares }
 
 fn heard(text: Str) -> Text { "{parse_words(text)}" }
-
-fn refused(text: Str) -> (ParseProblem, Int)? {
-  _ = parse_words(text) catch error { return (error.problem, error.offset) }
-  none
-}
 
 test heard {
   "one four, Bravo Foxtrot, four niner, seven five"            => "14 BF 49 75"
@@ -34,9 +30,10 @@ test "the words of the checked form are refused" (named: Reference) {
 
 test "a zone is from 01 to 96, in words" {
   zone = each("seven", "ninety seven", "14", "zero zero", "oh seven", "fourteen.", "one-four", "")
-  expect refused("{zone}, Kilo Delta") == (:bad_zone, 0)
-  expect refused(each("", "14, Bravo Foxtrot", "fourteen Bravo Foxtrot")) == (:bad_zone, 0)
-  expect refused(" \t seven, Kilo Delta") == (:bad_zone, 3)
+  expect refusal_by(parse_words, "{zone}, Kilo Delta") == (:bad_zone, 0)
+  expect refusal_by(parse_words, each("", "14, Bravo Foxtrot", "fourteen Bravo Foxtrot"))
+    == (:bad_zone, 0)
+  expect refusal_by(parse_words, " \t seven, Kilo Delta") == (:bad_zone, 3)
 }
 
 test "the grid letters are two of the words for letters" {
@@ -53,13 +50,13 @@ test "the grid letters are two of the words for letters" {
     "Bravo Foxtrot forty nine",
   )
 
-  expect refused("{each("fourteen", "one four")}, {letters}") == (:bad_letter, 10)
+  expect refusal_by(parse_words, "{each("fourteen", "one four")}, {letters}") == (:bad_letter, 10)
 }
 
 test "a part that's missing is refused at the text's end" {
   text = each("fourteen", "fourteen,", "fourteen.", "fourteen , \n", "fourteen . ", "forty")
-  expect refused(text) == (:bad_letter, text.size)
-  expect refused("  ") == (:bad_zone, 2)
+  expect refusal_by(parse_words, text) == (:bad_letter, text.size)
+  expect refusal_by(parse_words, "  ") == (:bad_zone, 2)
 }
 
 test "a pair is two digits, or a number from ten to ninety nine" {
@@ -86,45 +83,55 @@ test "a pair is two digits, or a number from ten to ninety nine" {
     "four niner Juliett",
   )
 
-  expect refused("fourteen, Bravo Foxtrot, {pair}{each("", ".", ", ten")}") == (:bad_pair, 25)
+  expect refusal_by(parse_words, "fourteen, Bravo Foxtrot, {pair}{each("", ".", ", ten")}")
+    == (:bad_pair, 25)
 }
 
 test "words that start again are refused at their repeated letters" {
-  expect refused("fourteen, Bravo Foxtrot, fourteen, Bravo Foxtrot") == (:bad_pair, 35)
+  expect refusal_by(parse_words, "fourteen, Bravo Foxtrot, fourteen, Bravo Foxtrot")
+    == (:bad_pair, 35)
 }
 
 test "anything after a fifth pair and its comma is too many" {
   five = "ten, Alfa Alfa, eleven, twelve, thirteen, fifteen, sixteen"
-  expect refused("{five}, {each("seventeen", "forty", "over", ",", ".")}") == (:too_many_pairs, 60)
-  expect refused("{five}{each(" seventeen", ". seventeen", "..")}") == (:bad_pair, 51)
+  expect refusal_by(parse_words, "{five}, {each("seventeen", "forty", "over", ",", ".")}")
+    == (:too_many_pairs, 60)
+  expect refusal_by(parse_words, "{five}{each(" seventeen", ". seventeen", "..")}")
+    == (:bad_pair, 51)
 }
 
 test "a full stop that doesn't end the text makes its part wrong" {
-  expect refused("fourteen, Bravo Foxtrot{each(". ten", "., ten", ".,", "..", ". .")}")
-    == (:bad_letter, 10)
-  expect refused("fourteen, Bravo Foxtrot, {each("forty. nine", ".ten", "ten., ten")}")
-    == (:bad_pair, 25)
+  expect refusal_by(
+    parse_words,
+    "fourteen, Bravo Foxtrot{each(". ten", "., ten", ".,", "..", ". .")}",
+  ) == (:bad_letter, 10)
+  expect refusal_by(
+    parse_words,
+    "fourteen, Bravo Foxtrot, {each("forty. nine", ".ten", "ten., ten")}",
+  ) == (:bad_pair, 25)
 }
 
 test "an empty part is refused at the comma or full stop that ends it" {
-  expect refused(each(",", ".", ", fourteen, Bravo Foxtrot")) == (:bad_zone, 0)
-  expect refused("fourteen, {each(",", ".", ", Bravo Foxtrot")}") == (:bad_letter, 10)
-  expect refused("fourteen, Bravo Foxtrot, {each(",", ".", ", ten")}") == (:bad_pair, 25)
+  expect refusal_by(parse_words, each(",", ".", ", fourteen, Bravo Foxtrot")) == (:bad_zone, 0)
+  expect refusal_by(parse_words, "fourteen, {each(",", ".", ", Bravo Foxtrot")}")
+    == (:bad_letter, 10)
+  expect refusal_by(parse_words, "fourteen, Bravo Foxtrot, {each(",", ".", ", ten")}")
+    == (:bad_pair, 25)
 }
 
 test "only spaces, tabs and line ends are spaces" {
   other = each("\u{0}", "\u{b}", "\u{c}", "\u{a0}", "\u{2011}", ";")
-  expect refused("{other}fourteen, Bravo Foxtrot") == (:bad_zone, 0)
-  expect refused("forty{other}nine, Bravo Foxtrot") == (:bad_zone, 0)
-  expect refused("fourteen, Bravo{other}Foxtrot") == (:bad_letter, 10)
-  expect refused("fourteen, Bravo Foxtrot, ten{other}") == (:bad_pair, 25)
+  expect refusal_by(parse_words, "{other}fourteen, Bravo Foxtrot") == (:bad_zone, 0)
+  expect refusal_by(parse_words, "forty{other}nine, Bravo Foxtrot") == (:bad_zone, 0)
+  expect refusal_by(parse_words, "fourteen, Bravo{other}Foxtrot") == (:bad_letter, 10)
+  expect refusal_by(parse_words, "fourteen, Bravo Foxtrot, ten{other}") == (:bad_pair, 25)
 }
 
 test "a last pair that may have lost its units needs a comma or a full stop" {
   tens = each(2..=9)
   word = "twenty thirty forty fifty sixty seventy eighty ninety".words().list()[tens - 2]
   call = "fourteen, Bravo Foxtrot, {word}"
-  expect refused(call + each("", " ", "\r\n")) == (:bad_pair, 25)
+  expect refusal_by(parse_words, call + each("", " ", "\r\n")) == (:bad_pair, 25)
   expect heard(call + each(",", ".", " . ")) == "14 BF {tens}0"
 }
 
