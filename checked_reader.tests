@@ -1,5 +1,6 @@
 import ./checked_model
 import ./gridref { checked_text, parse_checked }
+import ./mishearing { marks_said, wrong_place }
 
 fn read(text: Str) -> Text {
   reading = parse_checked(text) catch error { return "{error.problem} at {error.offset}" }
@@ -59,9 +60,13 @@ test "a call that starts again before its first check letter is refused" {
   expect read("1 14 BFY 49J") == "bad_letter at 3"
 }
 
-// README.md warns of this.
-test "an MGRS reference can pass for a checked one" {
-  expect read("30V UM 12345 67890") == "30 VU, doubtful at 7"
+test "no fresh start gives another place, wherever the call broke off" (named: Reference) {
+  said = marks_said(named)
+  for broken_at in 0..=said.size {
+    for again in "14BF".size..=said.size {
+      expect wrong_place("{said[..broken_at]}{said[..again]}", named) is none
+    }
+  }
 }
 
 test "without the second grid letter, what looks like the call's start is a group" {
@@ -69,6 +74,11 @@ test "without the second grid letter, what looks like the call's start is a grou
   expect read("14 ADD 14A 75W") == "14 AD 14 75, clean"
   expect read(each("14 ADD 14A roger", "14 ADD 14A E", "14 ADD 14A 14 AD"))
     == "14 AD 14, doubtful at 11"
+}
+
+// README.md warns of this.
+test "an MGRS reference can pass for a checked one" {
+  expect read("30V UM 12345 67890") == "30 VU, doubtful at 7"
 }
 
 test "anything after the fifth group is doubtful" {
