@@ -20,7 +20,7 @@ test "check letters agree with the plain model" (named: Reference) {
   expect checked_text(named) == checked_model.with_checks("{named}")
 }
 
-test "they do so for every lettered square" {
+test "check letters agree with the plain model in every lettered square" {
   zone = each(1..=96)
   for east in encoding_model.letters() {
     for north in encoding_model.letters() {

@@ -11,11 +11,11 @@ fn read(text: Str) -> Text {
   }
 }
 
-test "what's written is read back, clean" (named: Reference) {
+test "checked text that's written is read back, clean" (named: Reference) {
   expect parse_checked(checked_text(named)) == Reading { reference: named, ending: :clean }
 }
 
-test "case and spacing don't matter" {
+test "case and spacing don't matter in checked text" {
   text = each("14bfy49j75t", "1 4 B F Y 4 9 J 7 5 T ", "\r\n1\t4 bFy\n4\r9j  75T\r\n")
   expect read(text) == "14 BF 49 75, clean"
   expect read("14 BFY") == "14 BF, clean"
@@ -87,7 +87,7 @@ test "anything after the fifth group is doubtful" {
   expect read("14 BFY 49J 75T 80L 23U 74C {extra}") == "14 BF 49 75 80 23 74, doubtful at 27"
 }
 
-test "no other separator is read" {
+test "only spaces, tabs and line ends are ignored in checked text" {
   stray = each(".", "-", ",", "/", ":", "\u{0}", "\u{b}", "\u{c}", "\u{a0}", "\u{2003}")
   expect read("14 BFY 49J{stray}") == "14 BF 49, doubtful at 10"
   expect read("14 BFY 49J{stray}75T") == "14 BF 49, doubtful at 10"
@@ -99,12 +99,12 @@ test "a first check letter that doesn't match is refused at the zone" {
   expect read(" \t1 4 BSY 49J") == "mismatch at 2"
 }
 
-test "a zone is two digits, from 01 to 96" {
+test "a checked zone is two digits, from 01 to 96" {
   expect read(each("97 BFY", "00 BFY", "", "1", "1 BFY", "BFY")) == "bad_zone at 0"
   expect read(each("  97 BFY", "  1 ", "  ")) == "bad_zone at 2"
 }
 
-test "all three letters are needed, and none is I or O" {
+test "both grid letters and their check letter are needed, and none is I or O" {
   expect read("14 BOY") == "bad_letter at 4"
   expect read("14 BF") == "bad_check_letter at 5"
   expect read("14 BF 49 75") == "bad_check_letter at 6"
@@ -115,7 +115,7 @@ test "all three letters are needed, and none is I or O" {
   expect read("14 BF  {letter}") == "bad_check_letter at 7"
 }
 
-test "plain text is refused, for want of a check letter" (named: Reference) {
+test "the checked reader refuses plain text, for want of a check letter" (named: Reference) {
   expect parse_checked("{named}") fails CheckedError { problem: :bad_check_letter, .. }
 }
 

@@ -82,7 +82,7 @@ test "decoding gives the very centre of the cell" (named: Reference) {
   expect_very_centre("{named}")
 }
 
-test "it does so all over the Earth, at every precision" {
+test "decoding gives the very centre all over the Earth, at every precision" {
   precision = each(0..=5)
   var rng = random.new(4)
   for _ in 0..3_000 {
@@ -90,7 +90,7 @@ test "it does so all over the Earth, at every precision" {
   }
 }
 
-test "it does so at the poles and the 180th meridian" {
+test "decoding gives the very centre at the poles and the 180th meridian" {
   place = each(Position(90.0, 0.0), Position(-90.0, 0.0), Position(-16.8, 180.0))
   expect_very_centre(encoding_model.encode(place, each(0..=5)))
 }
@@ -138,17 +138,17 @@ fn expect_found(place: Position) {
 
 test "a position is found again to within a cell" (place: Position) { expect_found(place) }
 
-test "so are positions all over the Earth" {
+test "positions all over the Earth are found again to within a cell" {
   var rng = random.new(2)
   for _ in 0..3_000 { expect_found(encoding_model.random_position(edit rng)) }
 }
 
-test "so are the poles, the 180th meridian, and what's next to them" {
+test "the poles, the 180th meridian, and what's next to them are found again to within a cell" {
   latitude = each(90.0, 89.999_999_9, 0.0) * each(1.0, -1.0)
   expect_found(Position(latitude, each(180.0, 179.999_999_9, 0.0) * each(1.0, -1.0)))
 }
 
-test "so is every corner of every zone, including where three faces meet" {
+test "every zone's corners, even where three faces meet, are found again to within a cell" {
   face = each(cube.Face.all)
   for column in -2..=2 {
     for row in -2..=2 {

@@ -6,22 +6,22 @@ test "a reference is read as its zone, letters and digits" {
   expect read_plain("07 KD 16 09") == expected
 }
 
-test "case and spacing don't matter" {
+test "case and spacing don't matter in plain text" {
   text = each("07KD1609", "07 kd 16 09", "  07 K d\t16  09\r\n")
   expect "{read_plain(text)}" == "07 KD 16 09"
 }
 
-test "what's written is read back" (written: Reference) {
+test "plain text that's written is read back" (written: Reference) {
   expect read_plain("{written}") == written
 }
 
-test "a zone is two digits, from 01 to 96" {
+test "a plain zone is two digits, from 01 to 96" {
   expect refusal_by(read_plain, each("", "0", "7 KD", "0 7 KD", "00 KD", "97 KD", "-7 KD", "KD"))
     == (:bad_zone, 0)
   expect refusal_by(read_plain, each("01 AA", "96 ZZ")) is none
 }
 
-test "both letters are needed, and neither is I or O" {
+test "plain text needs both grid letters, and neither is I or O" {
   letter = each("I", "O", "i", "o", "1", "@", "[", "é", "")
   expect refusal_by(read_plain, "07 {letter}") == (:bad_letter, 3)
   expect refusal_by(read_plain, "07 K{letter}") == (:bad_letter, 4)
@@ -89,7 +89,11 @@ fn respelled(named: Reference, styles: [Style; 8]) -> List<Text> {
   })
 }
 
-test "any mix of case and spacing is read" (named: Reference, styles: [Style; 8], end: Gap) {
+test "plain text is read in any mix of case and spacing" (
+  named: Reference,
+  styles: [Style; 8],
+  end: Gap,
+) {
   expect read_plain(respelled(named, styles).join("") + end.text) == named
 }
 
@@ -138,7 +142,7 @@ test "giving a refusal what it asks for always gets past it" (
   }
 }
 
-test "no other separator is read" {
+test "only spaces, tabs and line ends separate the parts of plain text" {
   separator = each("-", ",", ".", "/", "\u{0}", "\u{b}", "\u{c}", "\u{a0}", "\u{2003}")
   expect refusal_by(read_plain, "07{separator}KD") == (:bad_letter, 2)
   expect refusal_by(read_plain, "07 KD 16{separator}27") == (:bad_pair, 8)

@@ -40,7 +40,7 @@ test "the Jacobian agrees with finite differences" {
   expect miss.easting.hypot(miss.northing) < 1e-14
 }
 
-test "four steps are enough all over a face, up to its edges and corners" {
+test "four of Newton's steps are enough all over a face, up to its edges and corners" {
   for i in -100..=100 {
     for j in -100..=100 {
       target = Plane { easting: F64(i), northing: F64(j) } / 100.0
@@ -76,7 +76,7 @@ test "a ray comes back from its position, all over a face and up to its edges" {
   }
 }
 
-test "so do the rays around the poles and the 180th meridian" {
+test "a ray comes back from its position around the poles and the 180th meridian" {
   place = each(Position(90.0, 0.0), Position(-90.0, 0.0), Position(-16.8, 180.0))
   Sighting { face, angles } = sighting_of(direction_of(place))
   for digits in 1..=17 {

@@ -33,7 +33,7 @@ test "no slip gives another place, wherever the call is cut off" (named: Referen
   expect_no_slip_misleads(named)
 }
 
-test "nor does one where groups are alike, or add nothing to the total" {
+test "no slip gives another place where groups are alike, or add nothing to the total" {
   pair = each(" 00", " 19", " 49", " 99")
   expect_no_slip_misleads(parse(each("01 AA", "14 BF", "96 ZZ") + pair.repeat(5)))
 }

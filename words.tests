@@ -40,13 +40,13 @@ test "each word that's written is looked up as what it stands for, in any case" 
   expect letter_for(heard) == if mark < 10 { none } else { Char(byte) }
 }
 
-test "nine, Alpha and Juliet are known too" {
+test "nine, Alpha and Juliet are looked up, though they're never written" {
   expect digit_for(each("nine", "NINE")) == 9
   expect letter_for(each("Alpha", "aLPHA")) == 'A'
   expect letter_for(each("Juliet", "juliet")) == 'J'
 }
 
-test "so are the numbers that English has one word for" {
+test "the words for ten to nineteen, and for twenty to ninety, are looked up" {
   teens = "ten Eleven TWELVE thirteen fourteen fifteen sixteen seventeen eighteen nineteen"
   tens = "twenty Thirty FORTY fifty sixty seventy eighty ninety"
   expect teens.words().filter_map(word => teen_for(word))
@@ -54,7 +54,7 @@ test "so are the numbers that English has one word for" {
   expect tens.words().filter_map(word => tens_for(word)) == [20, 30, 40, 50, 60, 70, 80, 90]
 }
 
-test "other words aren't" {
+test "a word that's misspelled or isn't in the lists stands for no number or letter" {
   word = each("", "oh", "4", "B", "India", "Oscar", "Xray", "Whisky", "fourty", "nin", "ninerty")
   expect digit_for(word) is none and teen_for(word) is none and tens_for(word) is none
   expect letter_for(word) is none

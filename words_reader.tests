@@ -92,7 +92,7 @@ test "words that start again are refused at their repeated letters" {
     == (:bad_pair, 35)
 }
 
-test "anything after a fifth pair and its comma is too many" {
+test "anything after a fifth pair and its comma is refused as too many pairs" {
   five = "ten, Alfa Alfa, eleven, twelve, thirteen, fifteen, sixteen"
   expect refusal_by(parse_words, "{five}, {each("seventeen", "forty", "over", ",", ".")}")
     == (:too_many_pairs, 60)
@@ -135,7 +135,7 @@ test "a last pair that may have lost its units needs a comma or a full stop" {
   expect heard(call + each(",", ".", " . ")) == "14 BF {tens}0"
 }
 
-test "a last pair that can't go on needs neither" {
+test "a last pair that can't go on needs no comma or full stop" {
   expect heard("fourteen, Bravo Foxtrot, ten") == "14 BF 10"
   expect heard("fourteen, Bravo Foxtrot, four zero") == "14 BF 40"
 }
@@ -198,7 +198,7 @@ test "words that are cut off anywhere never give another place" (named: Referenc
   }
 }
 
-test "nor does any way of saying a pair, wherever it's cut" {
+test "no way of saying a pair gives another pair, wherever it's cut" {
   for said, marks in numbers {
     for size in 0..=said.size {
       heard = answer("ten, Alfa Alfa, {said[..size]}")
