@@ -1,4 +1,4 @@
-// Counts how often each mistake that's worse than a slip gets through, for the table in README.md.
+// Counts how often each mistake that's worse than a slip gets through, for README.md's warnings.
 
 import ./gridref { Pair, Reference, parse, parse_checked }
 import ./mishearing {
@@ -169,4 +169,27 @@ test "twelve heard as twenty always goes unnoticed, and so does the reverse" (na
     own.pairs[group] = Pair { easting: right / 10, northing: right % 10 }
     expect_unnoticed(own, group_start(group), wrong)
   }
+}
+
+// MGRS has a zone, a latitude band, a column and a row. Its zones take turns at three sets of eight
+// columns.
+test "an MGRS reference passes for a checked one about 1 time in 24" {
+  var tried = 0, passed = 0
+  for zone in 1..=60 {
+    first_column = 8 * ((zone - 1) % 3)
+    for band in "CDEFGHJKLMNPQRSTUVWX".chars {
+      for column in letters[first_column..first_column + 8].chars {
+        for row in "ABCDEFGHJKLMNPQRSTUV".chars {
+          tried += 1
+          _ = parse_checked("{zone.zero_pad(2)}{band} {column}{row} 12345 67890") catch _ {
+            continue
+          }
+
+          passed += 1
+        }
+      }
+    }
+  }
+
+  expect (tried, passed) == (192_000, 8_002)
 }

@@ -4,9 +4,19 @@
 set -eu
 . test/helpers/app.sh
 
-# README.md's first example.
-awk '/^```/ { fences++; next } fences == 1' "$package/README.md" > src/main.stet
-expect_release_to_print '14 BF 49 75 80 23 74' '14 BF 49 75 80' '56.801, -5.009'
+# Prints the README.md block that has this language and this number, counting from 1.
+readme_block() {
+  awk -v fence="\`\`\`$1" -v wanted="$2" '
+    /^```/ { inside = $0 == fence && ++seen == wanted; next }
+    inside' "$package/README.md"
+}
+
+# Each of README.md's examples prints the text that's shown after it.
+examples=$(grep -c '^```stet$' "$package/README.md")
+for number in $(seq "$examples"); do
+  readme_block stet "$number" > src/main.stet
+  expect_release_to_print "$(readme_block text "$number")"
+done
 
 # Each call in README.md's table, and what it gives.
 cat > ../calls <<'END'
