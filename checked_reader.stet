@@ -117,6 +117,7 @@ fn with_groups(take square: Reference, marks: [u8]) -> Reference {
 
   var named = square
   while named.precision() < max_precision and not is_fresh_start(marks, named) {
+    // Every group so far is whole and right, and none of them is a fresh start.
     invariant bears_out(marks, named)
     decreases max_precision - named.precision()
 

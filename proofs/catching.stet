@@ -135,5 +135,7 @@ pub proof fn a_fresh_start_only_shortens(
   digits_and_letters(heard, found)
   prove at >= 5
   prove if at % 3 == 2 { checked_grammar.starts_again(heard, (at - 5) / 3) }
+
+  // So nothing is read from beyond the break.
   prove 5 + 3 * found.pairs.size <= at
 }

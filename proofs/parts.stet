@@ -31,12 +31,7 @@ proof fn cut_parts(whole: [u8], heard: [u8], index: Int) {
 
   claim from_part(heard, index).is_prefix_of(from_part(whole, index))
 
-  if index > 0 {
-    cut_parts(whole, heard, index - 1)
-    spec long = from_part(whole, index - 1)
-    spec short = from_part(heard, index - 1)
-    if short.find(',') is some(comma) { prove long.find(',') == comma }
-  }
+  if index > 0 { cut_parts(whole, heard, index - 1) }
 }
 
 // A part that's cut off is what's left of the text, spaces aside, unless a full stop ended it. Then

@@ -75,9 +75,7 @@ proof fn said_first(written: [u8]) {
   mark_has_a_word(written[1])
   prove words.said_part(written[..2]) == first
   prove not first.has(',')
-  if written.size == 2 {
-    prove written[..2] == written
-  } else {
+  if written.size > 2 {
     spec later = written[3..].parts(' ').map(words.said_part)
     prove written.parts(' ').map(words.said_part) == [first] + later
     join_first(first, later)
